@@ -1,0 +1,51 @@
+// All that the player knows. The true situation isn't in here, so nothing that's drawn from a
+// notebook can give it away.
+import ./answers { Reply, choice_of }
+import ./chambers { Chamber }
+import ./question { Question }
+import ./situation { Situation, Sphinx }
+
+pub data Exchange { sphinx: Sphinx, question: Question, reply: Reply }
+
+// Whether the sphinx could have given this reply in a situation.
+pub fn Exchange.fits(self, situation: Situation) -> Bool {
+  choice_of(situation, @sphinx, @question).allows(@reply)
+}
+
+pub type Notebook {
+  pub readonly chamber: Chamber,
+  pub readonly exchanges: List<Exchange>,
+  pub readonly remaining: List<Situation>,
+  pub readonly coins: Int,
+}
+  // A situation remains just if it fits the inscription and every reply.
+  claim every situation: Situation {
+    @remaining.has(situation)
+      == (@chamber.admits(situation) and every exchange in @exchanges { exchange.fits(situation) })
+  }
+  // Each answer has cost a coin, and a stumped sphinx has cost nothing.
+  claim @coins == @chamber.coins - @exchanges.count(exchange => exchange.reply != :stumped)
+  claim @coins >= 0
+
+pub fn Notebook.new(chamber: Chamber) -> Notebook {
+  Notebook { chamber, exchanges: [], remaining: chamber.situations(), coins: chamber.coins }
+}
+
+// The situations that would remain after an exchange.
+pub fn Notebook.remaining_after(self, exchange: Exchange) -> List<Situation> {
+  @remaining.filter(situation => exchange.fits(situation))
+}
+
+pub fn Notebook.record(edit self, take exchange: Exchange) {
+  require @coins > 0
+  claim @remaining == (old self).remaining_after(exchange)
+
+  @remaining = @remaining_after(exchange)
+  if exchange.reply != :stumped { @coins -= 1 }
+  @exchanges.push(exchange)
+}
+
+// The number of the question that ruled a situation out, counting from 1.
+pub fn Notebook.ruled_out_by(self, situation: Situation) -> Int? {
+  1 + try @exchanges.find_where(exchange => not exchange.fits(situation))
+}

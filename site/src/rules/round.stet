@@ -1,0 +1,87 @@
+// One game in one chamber, from the deal to the naming of a door.
+import ./answers { Reply, choice_of }
+import ./chambers { Chamber }
+import ./logic { is_consistent }
+import ./notebook { Exchange, Notebook }
+import ./question { Question }
+import ./situation { Door, Situation, Sphinx, Word, agreed_door }
+
+pub type Verdict = lost | lucky | proved
+
+pub data Ending { door: Door, verdict: Verdict, truth: Situation }
+
+// `truth` is private, so the page only learns it from the ending.
+pub type Round { truth: Situation, pub readonly notebook: Notebook, pub readonly ending: Ending? }
+  // The true situation is never discarded.
+  claim @notebook.remaining.has(@truth)
+  // Naming the safe door wins, and the win is proved just if every remaining situation agrees.
+  claim if @ending is some(ending) {
+    ending.truth == @truth
+      and (ending.verdict == :lost) == (ending.door != @truth.safe)
+      and (ending.verdict == :proved)
+        == every situation in @notebook.remaining { situation.safe == ending.door }
+  }
+
+pub fn Round.new(chamber: Chamber, truth: Situation) -> Round {
+  require chamber.admits(truth)
+
+  Round { truth, notebook: Notebook(chamber), ending: none }
+}
+
+pub fn Round.takes_questions(self) -> Bool { @ending is none and @notebook.coins > 0 }
+
+// `whim` is the word that the sphinx picks if both are open to her. Returns none if the round takes
+// no more questions.
+pub fn Round.ask(edit self, sphinx: Sphinx, question: Question, whim: Word) -> Reply? {
+  claim (result is none) == (old @ending is not none or old @notebook.coins == 0)
+  claim @truth == old @truth
+    and @ending == old @ending
+    and @notebook.chamber == old @notebook.chamber
+  claim match result {
+    none => identical(self, old self)
+    some(:says(word)) =>
+      is_consistent(@truth, sphinx, question, word) and @notebook.coins == old @notebook.coins - 1
+    some(:stumped) => @notebook.coins == old @notebook.coins
+      and every word: Word { not is_consistent(@truth, sphinx, question, word) }
+  }
+
+  claim if result is some(reply) {
+    @notebook.exchanges == old @notebook.exchanges + [Exchange { sphinx, question, reply }]
+  }
+
+  if not @takes_questions() { return none }
+  reply = choice_of(@truth, sphinx, question).reply(whim)
+  @notebook.record(Exchange { sphinx, question, reply })
+  reply
+}
+
+// Only the first door that's named counts.
+pub fn Round.name_door(edit self, door: Door) {
+  claim if old @ending is none { @ending?.door == door } else { @ending == old @ending }
+  claim @truth == old @truth and identical(@notebook, old @notebook)
+
+  if @ending is not none { return }
+  verdict: Verdict = if door != @truth.safe {
+    :lost
+  } else if agreed_door(@notebook.remaining) == door {
+    :proved
+  } else {
+    :lucky
+  }
+
+  @ending = Ending { door, verdict, truth: @truth }
+}
+
+// A guess is never passed off as proof. In any situation where the player could have read the same
+// inscription and heard the same replies, a proved door is safe too.
+pub proof fn a_proved_door_was_no_gamble(round: Round, ending: Ending, other: Situation) {
+  require round.ending == ending and ending.verdict == :proved
+  require round.notebook.chamber.admits(other)
+  require every exchange in round.notebook.exchanges { exchange.fits(other) }
+  claim other.safe == ending.door
+}
+
+// A player who trusts the table never goes through the wrong door.
+pub proof fn the_table_never_misleads(round: Round) {
+  claim agreed_door(round.notebook.remaining) != round.truth.safe.other()
+}
