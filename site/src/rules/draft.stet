@@ -1,0 +1,77 @@
+// A question that's still being put together, so it may have gaps.
+import ./question { Fact, Joint, Question, Who }
+import ./situation { Word }
+
+pub type Draft =
+  | gap
+  | fact(Fact)
+  | denial(Draft)
+  | joined(Joint, Draft, Draft)
+  | would_say(Who, Word, Draft)
+
+// A place in a draft, given as the part to go into at each level. The whole draft is at [].
+pub type Spot = List<Int>
+
+pub fn Draft.of(question: Question) -> Draft {
+  match question {
+    :fact(fact) => :fact(fact)
+    :denial(inner) => :denial(Draft.of(inner))
+    :joined(joint, left, right) => :joined(joint, Draft.of(left), Draft.of(right))
+    :would_say(who, word, inner) => :would_say(who, word, Draft.of(inner))
+  }
+}
+
+// Returns none while there's a gap.
+pub fn Draft.question(self) -> Question? {
+  match self {
+    :gap => none
+    :fact(fact) => :fact(fact)
+    :denial(inner) => :denial(try inner.question())
+    :joined(joint, left, right) => :joined(joint, try left.question(), try right.question())
+    :would_say(who, word, inner) => :would_say(who, word, try inner.question())
+  }
+}
+
+pub fn Draft.parts(self) -> List<Draft> {
+  match self {
+    :gap | :fact(_) => []
+    :denial(inner) | :would_say(_, _, inner) => [inner]
+    :joined(_, left, right) => [left, right]
+  }
+}
+
+// A fact or a gap has no parts, and stays as it is.
+pub fn Draft.with_part(self, index: Int, part: Draft) -> Draft {
+  match self {
+    :gap | :fact(_) => self
+    :denial(_) => :denial(part)
+    :joined(joint, _, right) if index == 0 => :joined(joint, part, right)
+    :joined(joint, left, _) => :joined(joint, left, part)
+    :would_say(who, word, _) => :would_say(who, word, part)
+  }
+}
+
+pub fn Draft.at(self, spot: [Int]) -> Draft? {
+  [index, ..] = spot else return self
+  parts = @parts()
+  (try parts.get(index)).at(spot[1..])
+}
+
+// Returns none if there's no such spot.
+pub fn Draft.replaced(self, spot: [Int], replacement: Draft) -> Draft? {
+  [index, ..] = spot else return replacement
+  parts = @parts()
+  @with_part(index, try (try parts.get(index)).replaced(spot[1..], replacement))
+}
+
+// The spot of every piece and gap in reading order, each before those that are inside it.
+pub fn Draft.spots(self) -> List<Spot> {
+  var found: List<Spot> = [[]]
+  for index, part in @parts() {
+    for spot in part.spots() { found.push([index] + spot) }
+  }
+
+  found
+}
+
+pub fn Draft.gaps(self) -> List<Spot> { @spots().filter(spot => @at(spot) == :gap) }

@@ -1,0 +1,47 @@
+// The tablet on which a question is built: a draft, and the spot where the next piece goes.
+import ./draft { Draft, Spot }
+import ./pieces { Piece }
+
+// More than this can't be read on a screen. The longest question that a chamber needs has seven.
+pub const max_pieces = 16
+
+pub type Refusal = full | no_gap | no_such_spot
+
+pub data Tablet { draft: Draft = :gap, selected: Spot? = none }
+
+// The next piece goes where the player has pointed, or else in the first gap.
+pub fn Tablet.target(self) -> Spot? {
+  if @selected is some(spot) { spot } else { @draft.gaps().first() }
+}
+
+// Adds a piece at the target. Without one, a joining piece goes round the whole question. A fact
+// may replace a lone fact, but it's refused if it would wipe out more than that.
+pub fn Tablet.add(edit self, piece: Piece) {
+  target = @target()
+  if target is none and piece.is_fact() and @draft is not :fact(_) { fail Refusal.no_gap }
+  @snap(piece, target else [])
+}
+
+// A fact takes the place of what's at the spot, and a joining piece goes round it.
+pub fn Tablet.snap(edit self, piece: Piece, spot: [Int]) {
+  there = @draft.at(spot) else fail Refusal.no_such_spot
+  @put(spot, piece.blank().with_part(0, there))
+}
+
+// Takes a piece out. The first thing that it held moves up into its place.
+pub fn Tablet.remove(edit self, spot: [Int]) {
+  parts = (@draft.at(spot) else fail Refusal.no_such_spot).parts()
+  @put(spot, parts.first_where(part => part != :gap) else :gap)
+}
+
+pub fn Tablet.put(edit self, spot: [Int], replacement: Draft) {
+  draft = @draft.replaced(spot, replacement) else fail Refusal.no_such_spot
+
+  // Gaps count too, so there's always room to fill them.
+  if draft.spots().size > max_pieces { fail Refusal.full }
+  self = Tablet { draft }
+}
+
+pub fn Tablet.toggle_selection(edit self, take spot: Spot) {
+  @selected = if @selected == spot { none } else { spot }
+}
