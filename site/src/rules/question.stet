@@ -2,7 +2,12 @@
 import ./situation { Door, Nature, Sphinx, Word }
 
 // `you` is the sphinx who hears the question. Inside a `would_say`, that's the one whom it's about.
-pub type Who = you | asha | bast | cleo
+pub table Who | title: Str | verb: Str {
+  you         | "you"      | "are"
+  asha        | "Asha"     | "is"
+  bast        | "Bast"     | "is"
+  cleo        | "Cleo"     | "is"
+}
 
 pub table Who.sphinx(self, hearer: Sphinx) -> Sphinx {
   :you  | _ => hearer

@@ -18,7 +18,10 @@ pub table Door | title: Str {
   moon         | "Moon"
 }
 
-pub type Word = ka | zu
+pub table Word | title: Str {
+  ka           | "KA"
+  zu           | "ZU"
+}
 
 pub fn Word.other(self) -> Word {
   if self == :ka { :zu } else { :ka }
