@@ -1,0 +1,12 @@
+.page {
+  display: grid;
+  grid-template-columns: minmax(0, 1fr);
+  gap: 0.7rem;
+  max-width: 88rem;
+  margin: 0 auto;
+  padding: 0.7rem clamp(0.5rem, 2vw, 1.5rem) 2rem;
+}
+
+.masthead { display: flex; flex-wrap: wrap; align-items: center; gap: 0.5rem 1rem }
+h1 { margin: 0 auto 0 0; font-size: clamp(1.3rem, 3vw, 1.75rem); font-weight: 600 }
+h1 em { color: var(--gold) }

@@ -1,0 +1,57 @@
+.temple {
+  position: relative;
+  isolation: isolate;
+  display: grid;
+  grid-template: "sun asha bast cleo moon" / 4fr 5fr 5fr 5fr 4fr;
+  align-items: end;
+  gap: 0 1.2%;
+  padding: 2.4rem 2% 0.7rem;
+  overflow: hidden;
+  border: 1px solid var(--border);
+  border-radius: 14px;
+  scroll-margin: 0.75rem;
+}
+
+/* The floor. */
+.temple::before {
+  content: "";
+  position: absolute;
+  inset: auto 0 0;
+  z-index: -1;
+  height: 2.4rem;
+  border-top: 2px solid #6b4a52;
+  background: linear-gradient(#43303f, #281d31);
+}
+
+.seat { position: relative; min-width: 0 }
+.seat.tone-asha { grid-area: asha }
+.seat.tone-bast { grid-area: bast }
+.seat.tone-cleo { grid-area: cleo }
+
+.figure {
+  display: block;
+  width: 100%;
+  height: auto;
+  padding: 0;
+  background: none;
+  opacity: 1;
+  transition: filter 0.3s;
+}
+
+.figure:enabled { cursor: pointer }
+.figure:enabled[aria-pressed="false"] { filter: brightness(0.8) }
+.figure:enabled:is(:hover, [aria-pressed="true"]) { filter: drop-shadow(0 0 12px color-mix(in srgb, var(--tone) 55%, transparent)) }
+
+.plinth {
+  display: block;
+  padding: 0.15rem 0;
+  border-top: 3px solid var(--tone);
+  border-radius: 2px 2px 5px 5px;
+  background: linear-gradient(#2c2344, #1d1733);
+  color: var(--tone);
+  font: 600 1rem/1.5 var(--font-heading);
+  text-align: center;
+  white-space: nowrap;
+}
+
+.figure:enabled[aria-pressed="true"] .plinth { background: var(--tone); color: var(--ink) }
