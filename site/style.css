@@ -29,6 +29,8 @@
 .tone-sun { --tone: #ffc44d; --deep: #8a5214 }
 .tone-moon { --tone: #a5d2ff; --deep: #2a4a85 }
 
+h1, h2, h3 { font-family: var(--font-heading) }
+
 .panel {
   display: grid;
   grid-template-columns: minmax(0, 1fr);

@@ -10,3 +10,9 @@
 .masthead { display: flex; flex-wrap: wrap; align-items: center; gap: 0.5rem 1rem }
 h1 { margin: 0 auto 0 0; font-size: clamp(1.3rem, 3vw, 1.75rem); font-weight: 600 }
 h1 em { color: var(--gold) }
+
+main, .column { display: grid; grid-template-columns: minmax(0, 1fr); align-items: start; gap: 0.7rem }
+
+@media (width >= 68rem) {
+  main { grid-template-columns: minmax(0, 1fr) 30rem }
+}

@@ -1,8 +1,15 @@
+import ./game
 import ./views/temple { Temple }
+import ./views/verdict { VerdictPanel }
 
 view Page() {
   <div class="page">
     <header class="masthead"><h1>"Three Sphinxes, " <em>"Two Words"</em></h1></header>
-    <main><Temple/></main>
+    <main>
+      <div class="column">
+        <Temple/>
+        if game.ending is some(ending) { <VerdictPanel ending={ending}/> }
+      </div>
+    </main>
   </div>
 }

@@ -1,4 +1,5 @@
 import test_tabs { css, open_tab }
+import ./player { oasis_door, open_door, text_of }
 
 with test_tabs
 
@@ -7,4 +8,24 @@ test "the player faces one sphinx at a time" {
   expect tab.texts(css(".seat [aria-pressed=true]")) == ["Asha"]
   tab.click("Turn to Cleo")
   expect tab.texts(css(".seat [aria-pressed=true]")) == ["Cleo"]
+}
+
+test "a door that's opened blind is luck or a loss, and each deal is new" {
+  tab = open_tab("/")
+  var headlines = Set<Text>()
+  for _ in 0..12 {
+    expect tab.count(css(".oasis, .crocodile, .tag")) == 0
+    open_door(tab, :sun)
+    expect text_of(tab, ".verdict h2, .explanation") == match oasis_door(tab) {
+      :sun => "Safe, but only by luck | That was a guess: the Sun door was safe in only 4 of the 8 situations that remained."
+      :moon => "Crocodiles | That was a guess: the Sun door was safe in 4 of the 8 situations that remained, but not in the true one."
+    }
+
+    expect text_of(tab, ".tone-sun .tag, .tone-asha .tag") == "Your choice | Truthful"
+    expect tab.is_disabled("Open the Moon door")
+    headlines.add(text_of(tab, ".verdict h2"))
+    tab.click("Play this chamber again")
+  }
+
+  expect headlines.size == 2
 }

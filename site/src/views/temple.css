@@ -23,7 +23,9 @@
   background: linear-gradient(#43303f, #281d31);
 }
 
-.seat { position: relative; min-width: 0 }
+.seat, .doorway { position: relative; min-width: 0 }
+.doorway.tone-sun { grid-area: sun }
+.doorway.tone-moon { grid-area: moon }
 .seat.tone-asha { grid-area: asha }
 .seat.tone-bast { grid-area: bast }
 .seat.tone-cleo { grid-area: cleo }
@@ -55,3 +57,23 @@
 }
 
 .figure:enabled[aria-pressed="true"] .plinth { background: var(--tone); color: var(--ink) }
+
+.tag {
+  position: absolute;
+  bottom: calc(100% + 0.3rem);
+  left: 50%;
+  z-index: 1;
+  margin: 0;
+  padding: 0.1rem 0.7rem;
+  translate: -50%;
+  border: 1px solid var(--tone);
+  border-radius: 1rem;
+  background: var(--background);
+  color: var(--tone);
+  font-size: 0.85rem;
+  font-weight: 600;
+  white-space: nowrap;
+  animation: pop 0.4s;
+}
+
+@keyframes pop { from { opacity: 0; scale: 0.4 } 70% { scale: 1.12 } }

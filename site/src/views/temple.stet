@@ -1,28 +1,51 @@
 // The scene: three sphinxes between two doors.
 import ../art/desert { Desert }
+import ../art/doors { DoorFigure }
 import ../art/sphinx { SphinxFigure }
 import ../game
-import ../rules/situation { Sphinx }
+import ../rules/situation { Door, Sphinx }
 
 pub view Temple() {
   <section id="temple" class="temple" aria-label="The temple">
     <Desert/>
+    <Doorway door={:sun}/>
     for sphinx in Sphinx.all { <Seat sphinx={sphinx}/> }
+    <Doorway door={:moon}/>
   </section>
 }
 
 view Seat(sphinx: Sphinx) {
   live is_addressed = game.addressed == sphinx
+  live is_over = game.ending is not none
 
   <div class="seat tone-{sphinx.name}">
+    if game.ending is some(ending) {
+      <p class="tag">{ending.truth.nature_of(sphinx).title}</p>
+    }
     <button
       class="plain figure"
       aria-label="Turn to {sphinx.title}"
       aria-pressed={@is_addressed}
+      disabled={@is_over}
       on.click={game.turn_to(sphinx)}
     >
-      <SphinxFigure sphinx={sphinx} is_awake={@is_addressed} is_stumped={false}/>
+      <SphinxFigure sphinx={sphinx} is_awake={@is_addressed or @is_over} is_stumped={false}/>
       <span class="plinth">{sphinx.title}</span>
+    </button>
+  </div>
+}
+
+view Doorway(door: Door) {
+  <div class="doorway tone-{door.name}">
+    if game.ending?.door == door { <p class="tag">"Your choice"</p> }
+    <button
+      class="plain figure"
+      aria-label="Open the {door.title} door"
+      disabled={game.ending is not none}
+      on.click={game.name_door(door)}
+    >
+      <DoorFigure door={door} safe={game.ending?.truth.safe}/>
+      <span class="plinth">"{door.title} door"</span>
     </button>
   </div>
 }
