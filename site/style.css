@@ -51,6 +51,20 @@ h1, h2, h3 { font-family: var(--font-heading) }
 .panel h2 { margin: 0 auto 0 0; font-size: 1.25rem; font-weight: 600 }
 .panel p { margin: 0 }
 
+/* A piece looks the same in the tray and on the tablet. */
+.piece {
+  --face: #1d6470;
+  --edge: #4aa9b3;
+  border: 1px solid var(--edge);
+  border-radius: 9px;
+  background: var(--face);
+  box-shadow: 0 2px 0 #0007;
+  color: #fff;
+}
+
+.piece-fact { --face: #ecd6a8; --edge: #fff0cd; color: var(--ink) }
+.piece-quote { --face: #763571; --edge: #c274ba }
+
 @media (prefers-reduced-motion: reduce) {
   *, ::before, ::after { animation: none !important; transition: none !important }
 }

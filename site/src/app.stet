@@ -1,4 +1,7 @@
+import widgets/toasts
+import widgets/tooltips
 import ./game
+import ./views/builder { Builder }
 import ./views/temple { Temple }
 import ./views/verdict { VerdictPanel }
 
@@ -8,8 +11,10 @@ view Page() {
     <main>
       <div class="column">
         <Temple/>
-        if game.ending is some(ending) { <VerdictPanel ending={ending}/> }
+        if game.ending is some(ending) { <VerdictPanel ending={ending}/> } else { <Builder/> }
       </div>
     </main>
+    <toasts.ToastList/>
+    <tooltips.Tooltips/>
   </div>
 }

@@ -1,5 +1,6 @@
 // Steps and readings that the page's tests share.
 import test_tabs { BrowserTab, css }
+import ./rules/pieces { Piece }
 import ./rules/situation { Door }
 
 pub fn text_of(tab: BrowserTab, selector: Str) -> Text { tab.texts(css(selector)).join(" | ") }
@@ -10,4 +11,14 @@ pub fn open_door(tab: BrowserTab, door: Door) { tab.click("Open the {door.title}
 pub fn oasis_door(tab: BrowserTab) -> Door {
   expect tab.count(css(".oasis")) == 1 and tab.count(css(".crocodile")) == 1
   if tab.count(css(".tone-sun .oasis")) == 1 { :sun } else { :moon }
+}
+
+pub fn add(tab: BrowserTab, chosen: [Piece]) {
+  for piece in chosen { tab.click(piece.label) }
+}
+
+// Picks an option in one of the fields of the piece at a spot, such as "1.2".
+pub fn pick(tab: BrowserTab, spot: Str, field: Str, option: Str) {
+  (words, select) = ("[data-spot='{spot}'] > .words", "select[aria-label={field}]")
+  tab.type(css("{words} > {select}, {words} > span > {select}"), option)
 }

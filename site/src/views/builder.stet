@@ -1,0 +1,39 @@
+// The panel where a question is put together.
+import icons { Icon }
+import ../game
+import ../rules/wording { sentence }
+import ./blocks { Block }
+import ./tray { Tray }
+
+pub view Builder() {
+  <section id="builder" class="panel" aria-label="Your question" tabindex="-1">
+    <header>
+      <h2>"Your question"</h2>
+      <button class="ghost small" disabled={not game.can_undo} on.click={game.undo_change()}>
+        <Icon name={icons.undo_2}/>"Undo"
+      </button>
+      <button
+        class="ghost small"
+        disabled={game.tablet.draft == :gap}
+        on.click={game.put([], :gap)}
+      >
+        <Icon name={icons.eraser}/>"Clear"
+      </button>
+    </header>
+    <Tray/>
+    <div class="tablet" tabindex="-1"><Block part={game.tablet.draft} spot={[]}/></div>
+    <footer><Reading/></footer>
+  </section>
+}
+
+view Reading() {
+  <p class="reading" class.muted={game.question is none} aria-live="polite">
+    if game.question is some(question) {
+      {sentence(question)}
+    } else if game.tablet.draft == :gap {
+      "Click a piece to begin."
+    } else {
+      "{game.tablet.draft.gaps().size.with_noun("gap", "gaps")} left to fill."
+    }
+  </p>
+}

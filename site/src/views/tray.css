@@ -1,0 +1,13 @@
+.tray { display: grid; grid-template-columns: auto 1fr; align-items: baseline; gap: 0.5rem 0.7rem }
+.shelf { display: flex; flex-wrap: wrap; gap: 0.45rem }
+
+.piece {
+  padding: 0.3rem 0.75rem;
+  font-weight: 600;
+  cursor: pointer;
+  user-select: none;
+  transition: translate 0.12s;
+}
+
+.piece:enabled:hover { translate: 0 -2px }
+.piece:disabled { opacity: 0.3; text-decoration: line-through; cursor: not-allowed }
