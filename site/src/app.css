@@ -11,8 +11,10 @@
 h1 { margin: 0 auto 0 0; font-size: clamp(1.3rem, 3vw, 1.75rem); font-weight: 600 }
 h1 em { color: var(--gold) }
 
-main, .column { display: grid; grid-template-columns: minmax(0, 1fr); align-items: start; gap: 0.7rem }
+main, .play-area { display: grid; grid-template-columns: minmax(0, 1fr); align-items: start; gap: 0.7rem }
 
 @media (width >= 68rem) {
-  main { grid-template-columns: minmax(0, 1fr) 30rem }
+  main { grid-template: "play briefing" auto "play table" 1fr / minmax(0, 1fr) 31rem }
+  .play-area { grid-area: play }
+  .briefing-area { grid-area: briefing }
 }

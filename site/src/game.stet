@@ -1,11 +1,13 @@
 // The state of play.
 import extra/undo { History }
+import widgets/dialog
 import widgets/toasts
 import ./rules/chambers { Chamber }
 import ./rules/draft { Draft, Spot }
 import ./rules/pieces { Piece }
+import ./rules/question { Question }
 import ./rules/round { Round }
-import ./rules/situation { Door, Sphinx }
+import ./rules/situation { Door, Sphinx, Word, agreed_door }
 import ./rules/tablet { Refusal, Tablet }
 
 // A round, with all that the player has set up around it.
@@ -21,6 +23,8 @@ var visit = deal(:gate)
 pub live notebook = @visit.round.notebook
 pub live chamber = @notebook.chamber
 pub live ending = @visit.round.ending
+pub live takes_questions = @visit.round.takes_questions()
+pub live is_settled = agreed_door(@notebook.remaining) is not none
 pub live addressed = @visit.addressed
 pub live tablet = @visit.tablet
 pub live question = @tablet.draft.question()
@@ -35,13 +39,44 @@ pub fn deal_again() { @visit = deal(@chamber) }
 
 pub fn turn_to(sphinx: Sphinx) { @visit.addressed = sphinx }
 
-pub fn name_door(door: Door) { @visit.round.name_door(door) }
+// Asking clears the tablet, so a double click can't spend two coins.
+pub fn ask() {
+  asked = @question else return
+  whim = Word.all[Random.below(Word.all.size)]
+  if @visit.round.ask(@addressed, asked, whim) is none { return }
+  put([], :gap)
+  Window.focus("temple")
+  Window.scroll_into_view("temple")
+}
+
+// A door is easy to click by mistake, so this checks before it cuts an inquiry short.
+pub action open_door(door: Door) {
+  skip if running
+
+  if @takes_questions and not @is_settled {
+    is_sure = await dialog.confirm(
+      "Open the {door.title} door on a guess?",
+      detail: "Either door could still be the safe one, and you have {@notebook.coins.with_noun("coin", "coins")} left.",
+      accept: "Trust to luck",
+      decline: "Keep asking",
+    )
+    if not is_sure { return }
+  }
+
+  @visit.round.name_door(door)
+}
 
 pub fn add_piece(piece: Piece) { change_tablet(it => it.add(piece)) }
 
 pub fn remove_piece(spot: Spot) { change_tablet(it => it.remove(spot)) }
 
 pub fn put(spot: Spot, replacement: Draft) { change_tablet(it => it.put(spot, replacement)) }
+
+// Puts a whole question on the tablet, in place of what's there.
+pub fn lay_out(whole: Question) {
+  put([], Draft.of(whole))
+  Window.focus("builder")
+}
 
 pub fn toggle_selection(spot: Spot) { @visit.tablet.toggle_selection(spot) }
 

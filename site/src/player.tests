@@ -5,7 +5,10 @@ import ./rules/situation { Door }
 
 pub fn text_of(tab: BrowserTab, selector: Str) -> Text { tab.texts(css(selector)).join(" | ") }
 
-pub fn open_door(tab: BrowserTab, door: Door) { tab.click("Open the {door.title} door") }
+pub fn open_door(tab: BrowserTab, door: Door) {
+  tab.click("Open the {door.title} door")
+  if tab.is_visible("Trust to luck") { tab.click("Trust to luck") }
+}
 
 // The door that's drawn with the oasis behind it.
 pub fn oasis_door(tab: BrowserTab) -> Door {

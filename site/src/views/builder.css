@@ -14,3 +14,5 @@ section, .tablet { outline: none }
 
 footer { display: flex; flex-wrap: wrap; align-items: center; gap: 0.5rem 1rem }
 .reading { flex: 1 1 16rem; font: italic 1.1rem/1.3 var(--font-heading) }
+.segmented [aria-pressed="true"] { color: var(--tone) }
+.primary { min-width: 6.5rem; font-weight: 700 }

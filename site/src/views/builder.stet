@@ -1,6 +1,7 @@
 // The panel where a question is put together.
 import icons { Icon }
 import ../game
+import ../rules/situation { Sphinx }
 import ../rules/wording { sentence }
 import ./blocks { Block }
 import ./tray { Tray }
@@ -22,7 +23,23 @@ pub view Builder() {
     </header>
     <Tray/>
     <div class="tablet" tabindex="-1"><Block part={game.tablet.draft} spot={[]}/></div>
-    <footer><Reading/></footer>
+    <footer>
+      <Reading/>
+      <div class="segmented" role="group" aria-label="Whom to ask">
+        for sphinx in Sphinx.all {
+          <button
+            class="tone-{sphinx.name}"
+            aria-pressed={game.addressed == sphinx}
+            on.click={game.turn_to(sphinx)}
+          >
+            {sphinx.title}
+          </button>
+        }
+      </div>
+      <button class="primary" disabled={game.question is none} on.click={game.ask()}>
+        "Ask {game.addressed.title}"
+      </button>
+    </footer>
   </section>
 }
 

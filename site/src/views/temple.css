@@ -9,6 +9,7 @@
   overflow: hidden;
   border: 1px solid var(--border);
   border-radius: 14px;
+  outline: none;
   scroll-margin: 0.75rem;
 }
 
@@ -74,6 +75,24 @@
   font-weight: 600;
   white-space: nowrap;
   animation: pop 0.4s;
+}
+
+.bubble {
+  bottom: calc(100% + 0.55rem);
+  padding: 0.05rem 1rem;
+  border: 0;
+  background: var(--foreground);
+  color: var(--deep);
+  font: 700 1.5rem/1.35 var(--font-heading);
+}
+
+.bubble::after {
+  content: "";
+  position: absolute;
+  top: calc(100% - 1px);
+  left: calc(50% - 7px);
+  border: 7px solid transparent;
+  border-top-color: var(--foreground);
 }
 
 @keyframes pop { from { opacity: 0; scale: 0.4 } 70% { scale: 1.12 } }

@@ -1,0 +1,110 @@
+import test_tabs { BrowserTab, css, open_tab }
+import ./player { add, oasis_door, open_door, pick, text_of }
+import ./rules/situation { Door }
+
+with test_tabs
+
+// Asks the truthful Asha for her word for yes, and then about the Sun door. Returns both replies.
+fn question_asha(tab: BrowserTab) -> (Text, Text) {
+  add(tab, [:nature])
+  tab.click("Ask Asha")
+  yes = text_of(tab, ".tone-asha .bubble")
+  expect text_of(tab, ".news")
+    == "Asha says {yes}. 4 situations remain. Either door could still be safe."
+  add(tab, [:door])
+  tab.click("Ask Asha")
+  (yes, text_of(tab, ".tone-asha .bubble"))
+}
+
+test "a player who reasons from the replies gets a proved win, deal after deal" {
+  tab = open_tab("/")
+  for _ in 0..6 {
+    (yes, reply) = question_asha(tab)
+    expect text_of(tab, ".news")
+      == "Asha says {reply}. 2 situations remain. That settles it. Read the table, and open the safe door."
+    (safe, meaning) = if reply == yes { (Door.sun, "yes") } else { (Door.moon, "no") }
+    open_door(tab, safe)
+    expect oasis_door(tab) == safe
+    expect text_of(tab, ".verdict h2, .explanation")
+      == "Safe, and proved | 2 situations remained, and the {safe.title} door was safe in every one."
+    expect text_of(tab, ".glossary").starts_with("{yes} meant yes")
+    expect text_of(tab, ".asked") == "Are you truthful? | Is the Sun door safe?"
+    expect text_of(tab, ".answered")
+      == "Asha says {yes}. That was a truthful yes. | Asha says {reply}. That was a truthful {meaning}."
+    tab.click("Play this chamber again")
+  }
+}
+
+test "proving one door and opening the other loses" {
+  tab = open_tab("/")
+  (yes, reply) = question_asha(tab)
+  safe: Door = if reply == yes { :sun } else { :moon }
+  open_door(tab, safe.other())
+  expect text_of(tab, ".verdict h2, .explanation")
+    == "Crocodiles | Your own table had proved that the {safe.title} door was the safe one."
+}
+
+test "a double click spends one coin, and nothing can be asked once they're gone" {
+  tab = open_tab("/")
+  expect tab.is_disabled("Ask Asha") and text_of(tab, ".purse") == "2 coins left"
+  add(tab, [:meaning])
+  tab.double_click("Ask Asha")
+  expect text_of(tab, ".purse") == "1 coin left" and tab.count(css(".coin.spent")) == 1
+
+  tab.click("Reuse question 1")
+  tab.click("Ask Asha")
+  expect text_of(tab, ".asked") == "Does KA mean yes? | Does KA mean yes?"
+  expect text_of(tab, ".news")
+    == "Asha says KA. 8 situations remain. Your coins are gone, so you’ll have to open a door on a guess."
+  expect not tab.is_visible("Ask Asha") and tab.count(css(".coin.spent")) == 2
+}
+
+test "a paradox stumps the sphinx, and she returns the coin" {
+  tab = open_tab("/")
+
+  // "Is your answer KA?" stumps Asha in the deals where KA means no.
+  for _ in 0..20 {
+    add(tab, [:own_answer])
+    tab.click("Ask Asha")
+    if tab.count(css(".tone-asha .head.stumped")) == 1 { break }
+    open_door(tab, :sun)
+    expect text_of(tab, ".glossary") == "KA meant yes, and ZU meant no."
+    tab.click("Play this chamber again")
+  }
+
+  expect text_of(tab, ".news")
+    == "Asha is stumped, and returns your coin. 4 situations remain. Either door could still be safe."
+  expect text_of(tab, ".purse") == "2 coins left"
+  open_door(tab, :sun)
+  expect text_of(tab, ".glossary") == "ZU meant yes, and KA meant no."
+}
+
+test "hindsight tells a lie from a whim, and a whim goes both ways" {
+  tab = open_tab("/")
+  var seen = Set<Text>()
+  for _ in 0..20 {
+    tab.click("Bast")
+    add(tab, [:nature])
+    pick(tab, "1", "Nature", "the liar")
+    tab.click("Ask Bast")
+    open_door(tab, :moon)
+    hindsight = text_of(tab, ".answered").cut('.').1 else ""
+    seen.add(text_of(tab, ".tone-bast .tag") + ":" + hindsight)
+    tab.click("Play this chamber again")
+  }
+
+  expect seen == Set<Text>.of([
+    "Liar: That was a no, and a lie.",
+    "Whimsical: That was a no, on a whim.",
+    "Whimsical: That was a yes, on a whim.",
+  ])
+}
+
+test "a door that's clicked by mistake can be left shut" {
+  tab = open_tab("/")
+  add(tab, [:door])
+  tab.click("Open the Moon door")
+  expect tab.is_visible("Either door could still be the safe one, and you have 2 coins left.")
+  tab.click("Keep asking")
+  expect tab.count(css(".verdict")) == 0 and tab.is_enabled("Ask Asha")
+}

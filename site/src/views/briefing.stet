@@ -1,0 +1,27 @@
+// What the player has to go on in this chamber.
+import ../game
+
+pub view Briefing() {
+  <section class="panel briefing" aria-label="This chamber">
+    <header>
+      <h2>"{game.chamber.numeral}. {game.chamber.title}"</h2>
+      <Purse/>
+    </header>
+    <p class="muted">
+      "One sphinx is truthful, one lies, and one answers on a whim. They say only KA and ZU, and you "
+      "don’t know which is yes. Each answer costs a coin. Prove which door is safe."
+    </p>
+    <p class="inscription">
+      <small>"Carved here, and true"</small> <q>{game.chamber.inscription()}</q>
+    </p>
+  </section>
+}
+
+view Purse() {
+  <div class="purse">
+    for coin in 0..game.chamber.coins {
+      <span class="coin" class.spent={coin >= game.notebook.coins}></span>
+    }
+    <span>"{game.notebook.coins.with_noun("coin", "coins")} left"</span>
+  </div>
+}
