@@ -17,4 +17,5 @@ main, .play-area { display: grid; grid-template-columns: minmax(0, 1fr); align-i
   main { grid-template: "play briefing" auto "play table" 1fr / minmax(0, 1fr) 31rem }
   .play-area { grid-area: play }
   .briefing-area { grid-area: briefing }
+  .table-area { grid-area: table }
 }

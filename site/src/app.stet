@@ -5,6 +5,7 @@ import ./game
 import ./views/builder { Builder }
 import ./views/briefing { Briefing }
 import ./views/transcript { News, Transcript }
+import ./views/situations { Situations }
 import ./views/temple { Temple }
 import ./views/verdict { VerdictPanel }
 
@@ -23,6 +24,7 @@ view Page() {
         }
         if not game.notebook.exchanges.is_empty() { <Transcript/> }
       </div>
+      <div class="table-area"><Situations/></div>
     </main>
     <dialog.ConfirmDialog/>
     <toasts.ToastList/>

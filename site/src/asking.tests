@@ -83,7 +83,7 @@ test "hindsight tells a lie from a whim, and a whim goes both ways" {
   tab = open_tab("/")
   var seen = Set<Text>()
   for _ in 0..20 {
-    tab.click("Bast")
+    tab.click(css(".segmented button", text: "Bast"))
     add(tab, [:nature])
     pick(tab, "1", "Nature", "the liar")
     tab.click("Ask Bast")

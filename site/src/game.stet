@@ -27,7 +27,7 @@ pub live takes_questions = @visit.round.takes_questions()
 pub live is_settled = agreed_door(@notebook.remaining) is not none
 pub live addressed = @visit.addressed
 pub live tablet = @visit.tablet
-pub live question = @tablet.draft.question()
+pub live question = if @takes_questions { @tablet.draft.question() } else { none }
 pub live can_undo = @visit.history.can_undo()
 
 fn deal(place: Chamber) -> Visit {

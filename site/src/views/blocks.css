@@ -40,11 +40,12 @@ select {
   min-width: 0;
   height: 1.65rem;
   min-height: 0;
-  padding: 0 1.4rem 0 0.45rem;
+  padding: 0 1.15rem 0 0.45rem;
   border: 0;
   border-radius: 6px;
-  background-color: #201a3a;
-  background-position: right 0.25rem center;
+  background:
+    conic-gradient(from -40deg at bottom, var(--gold) 80deg, transparent 0) right 0.4rem center / 8px 5px no-repeat,
+    #201a3a;
   color: var(--foreground);
   font-weight: 600;
 }

@@ -1,0 +1,56 @@
+import test_tabs { BrowserTab, css, open_tab }
+import ./player { add, oasis_door, open_door, text_of }
+
+with test_tabs
+
+fn rows(tab: BrowserTab) -> List<Text> {
+  tab.texts(css(".situations tbody td")).chunks(6).map(cells => cells.join(" "))
+}
+
+test "each row has what the sphinx would say there" {
+  tab = open_tab("/")
+  add(tab, [:door])
+  tab.click("Turn to Bast")
+  expect text_of(tab, ".situations th") == "Asha | Bast | Cleo | Yes is | Safe | Bast says"
+  expect rows(tab) == [
+    "Truthful Liar Whimsical KA Sun ZU",
+    "Truthful Liar Whimsical KA Moon KA",
+    "Truthful Liar Whimsical ZU Sun KA",
+    "Truthful Liar Whimsical ZU Moon ZU",
+    "Truthful Whimsical Liar KA Sun KA or ZU",
+    "Truthful Whimsical Liar KA Moon KA or ZU",
+    "Truthful Whimsical Liar ZU Sun KA or ZU",
+    "Truthful Whimsical Liar ZU Moon KA or ZU",
+  ]
+  add(tab, [:own_answer])
+  expect rows(tab)[1] == "Truthful Liar Whimsical KA Moon stumped"
+}
+
+test "replies strike rows out, and the true one is marked only at the end" {
+  tab = open_tab("/")
+  add(tab, [:meaning])
+  tab.click("Ask Asha")
+  expect text_of(tab, ".situations h2") == "Still possible: 8 of 8"
+  add(tab, [:nature])
+  tab.click("Ask Asha")
+  yes = text_of(tab, ".bubble")
+  expect text_of(tab, ".situations h2") == "Still possible: 4 of 8"
+  expect rows(tab).size == 8
+  for index, row in rows(tab) {
+    expect row.contains(yes) == (index < 4)
+    expect row.ends_with(if index < 4 { "possible" } else { "out at Q2" })
+  }
+
+  tab.click("Show ruled out")
+  expect rows(tab).size == 4 and rows(tab).all(row => row.contains(yes))
+  open_door(tab, :sun)
+  natures = tab.texts(css(".seat .tag")).join(" ")
+  expect rows(tab).filter(row => row.ends_with("the truth"))
+    == ["{natures} {yes} {oasis_door(tab).title} the truth"]
+}
+
+test "the table can be sorted by the safe door" {
+  tab = open_tab("/")
+  tab.click("Safe")
+  expect rows(tab).map(row => row.contains("Sun")) == List.filled(4, true) + List.filled(4, false)
+}
