@@ -20,6 +20,7 @@
 
   --gold: #f2bd55;
   --ink: #2b1b12;
+  --proof: #6fe0a8;
 }
 
 /* Each sphinx and door has a color, which whatever is inside these classes reads as --tone. */

@@ -54,3 +54,34 @@ test "the table can be sorted by the safe door" {
   tab.click("Safe")
   expect rows(tab).map(row => row.contains("Sun")) == List.filled(4, true) + List.filled(4, false)
 }
+
+// Each card of the forecast, with how many suns and moons are drawn on it.
+fn forecast(tab: BrowserTab) -> List<(Text, Int, Int)> {
+  List.filled_by(tab.count(css(".outlook li")), index => {
+    card = ".outlook li:nth-child({index + 1})"
+    words = text_of(tab, "{card} strong, {card} .lesson")
+    (words, tab.count(css("{card} .tone-sun")), tab.count(css("{card} .tone-moon")))
+  })
+}
+
+test "the forecast shows what each reply would leave" {
+  tab = open_tab("/")
+  add(tab, [:meaning])
+  expect forecast(tab) == [("If she says KA | nothing learned", 4, 4)]
+  add(tab, [:both])
+  expect forecast(tab).is_empty()
+
+  // Asha says ZU only where KA means yes and the Moon door is safe.
+  add(tab, [:door])
+  expect forecast(tab)
+    == [("If she says KA | 2 ruled out", 4, 2), ("If she says ZU | Moon is proved", 0, 2)]
+
+  // She's now stumped where the Sun door is safe and KA means no.
+  tab.click("Select piece 1.1")
+  add(tab, [:own_answer])
+  expect forecast(tab) == [
+    ("If she says KA | 4 ruled out", 2, 2),
+    ("If she says ZU | 4 ruled out", 2, 2),
+    ("If she’s stumped | Sun is proved", 2, 0),
+  ]
+}

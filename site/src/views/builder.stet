@@ -4,6 +4,7 @@ import ../game
 import ../rules/situation { Sphinx }
 import ../rules/wording { sentence }
 import ./blocks { Block }
+import ./outlook { Outlook }
 import ./tray { Tray }
 
 pub view Builder() {
@@ -40,6 +41,7 @@ pub view Builder() {
         "Ask {game.addressed.title}"
       </button>
     </footer>
+    if game.question is some(question) { <Outlook question={question}/> }
   </section>
 }
 

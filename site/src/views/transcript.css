@@ -9,7 +9,7 @@
   text-align: center;
 }
 
-.news.settled { --tone: #6fe0a8 }
+.news.settled { --tone: var(--proof) }
 strong { color: var(--tone) }
 
 ol { display: grid; gap: 0.7rem; margin: 0; padding: 0; list-style: none }

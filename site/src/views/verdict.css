@@ -1,4 +1,4 @@
-.verdict-proved { --tone: #6fe0a8 }
+.verdict-proved { --tone: var(--proof) }
 .verdict-lucky { --tone: var(--gold) }
 .verdict-lost { --tone: #ff8585 }
 
