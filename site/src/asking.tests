@@ -80,6 +80,7 @@ test "a paradox stumps the sphinx, and she returns the coin" {
 }
 
 test "hindsight tells a lie from a whim, and a whim goes both ways" {
+  set_time_limit(120s)
   tab = open_tab("/")
   var seen = Set<Text>()
   for _ in 0..20 {

@@ -2,6 +2,7 @@
 import extra/undo { History }
 import widgets/dialog
 import widgets/toasts
+import ./seals
 import ./rules/chambers { Chamber }
 import ./rules/draft { Draft, Spot }
 import ./rules/pieces { Piece }
@@ -18,7 +19,10 @@ data Visit {
   history: History<Draft> = History<Draft>.new(),
 }
 
-var visit = deal(:gate)
+var visit = deal(seals.unsealed.first() else :gate)
+
+// The chambers that the player has left in the middle of a round.
+var unfinished = Map<Chamber, Visit>()
 
 pub live notebook = @visit.round.notebook
 pub live chamber = @notebook.chamber
@@ -36,6 +40,12 @@ fn deal(place: Chamber) -> Visit {
 }
 
 pub fn deal_again() { @visit = deal(@chamber) }
+
+pub fn enter(place: Chamber) {
+  if place == @chamber { return }
+  if @ending is none { @unfinished[@chamber] = @visit }
+  @visit = @unfinished.swap_remove(place) else deal(place)
+}
 
 pub fn turn_to(sphinx: Sphinx) { @visit.addressed = sphinx }
 
@@ -64,6 +74,7 @@ pub action open_door(door: Door) {
   }
 
   @visit.round.name_door(door)
+  if @ending?.verdict == :proved { seals.award(@chamber) }
 }
 
 pub fn add_piece(piece: Piece) { change_tablet(it => it.add(piece)) }

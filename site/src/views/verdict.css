@@ -13,6 +13,7 @@
 }
 
 .verdict h2 { margin: 0; color: var(--tone); font-size: 2rem }
+.finale { color: var(--gold); font: italic 1.25rem var(--font-heading) }
 .row { justify-content: center; margin-top: 0.4rem }
 
 .seal {

@@ -1,5 +1,6 @@
 // Says whether the door that was named was proof, luck or a mistake.
 import icons { Icon }
+import ../seals
 import ../game
 import ../rules/round { Ending, Verdict }
 import ../rules/situation { Situation, count_safe }
@@ -43,8 +44,23 @@ pub view VerdictPanel(ending: Ending) {
     <p class="glossary muted">
       "{ending.truth.yes.title} meant yes, and {ending.truth.yes.other().title} meant no."
     </p>
-    <div class="row">
-      <button on.click={game.deal_again()}>"Play this chamber again"</button>
-    </div>
+    <Onward is_proved={ending.verdict == :proved}/>
   </section>
+}
+
+view Onward(is_proved: Bool) {
+  live next = seals.unsealed.first_where(chamber => Int(chamber) > Int(game.chamber))
+    else seals.unsealed.first()
+
+  if is_proved and @next is none {
+    <p class="finale">"All seven chambers are proved. The sphinxes have nothing left to hide."</p>
+  }
+  <div class="row" on.click={Window.focus("builder")}>
+    <button class.primary={not is_proved} on.click={game.deal_again()}>
+      "Play this chamber again"
+    </button>
+    if is_proved and @next is some(next) {
+      <button class="primary" on.click={game.enter(next)}>"On to {next.title}"</button>
+    }
+  </div>
 }
