@@ -3,6 +3,7 @@ import extra/undo { History }
 import widgets/dialog
 import widgets/toasts
 import ./seals
+import ./rules/advice { hints }
 import ./rules/chambers { Chamber }
 import ./rules/draft { Draft, Spot }
 import ./rules/pieces { Piece }
@@ -17,6 +18,7 @@ data Visit {
   addressed: Sphinx = :asha,
   tablet: Tablet = Tablet {},
   history: History<Draft> = History<Draft>.new(),
+  hints_read: Int = 0,
 }
 
 var visit = deal(seals.unsealed.first() else :gate)
@@ -32,6 +34,7 @@ pub live is_settled = agreed_door(@notebook.remaining) is not none
 pub live addressed = @visit.addressed
 pub live tablet = @visit.tablet
 pub live question = if @takes_questions { @tablet.draft.question() } else { none }
+pub live hints_read = @visit.hints_read
 pub live can_undo = @visit.history.can_undo()
 
 fn deal(place: Chamber) -> Visit {
@@ -39,12 +42,16 @@ fn deal(place: Chamber) -> Visit {
   Visit { round: Round(place, situations[Random.below(situations.size)]) }
 }
 
-pub fn deal_again() { @visit = deal(@chamber) }
+pub fn deal_again() { @visit = Visit { ..deal(@chamber), hints_read: @hints_read } }
 
 pub fn enter(place: Chamber) {
   if place == @chamber { return }
   if @ending is none { @unfinished[@chamber] = @visit }
   @visit = @unfinished.swap_remove(place) else deal(place)
+}
+
+pub fn read_hint() {
+  @visit.hints_read = min(@hints_read + 1, hints(@chamber).size)
 }
 
 pub fn turn_to(sphinx: Sphinx) { @visit.addressed = sphinx }

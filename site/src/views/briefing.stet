@@ -1,5 +1,6 @@
 // What the player has to go on in this chamber.
 import ../game
+import ./hints { Hints }
 
 pub view Briefing() {
   <section class="panel briefing" aria-label="This chamber">
@@ -14,6 +15,7 @@ pub view Briefing() {
     <p class="inscription">
       <small>"Carved here, and true"</small> <q>{game.chamber.inscription()}</q>
     </p>
+    if game.takes_questions and not game.is_settled { <Hints/> }
   </section>
 }
 

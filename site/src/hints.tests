@@ -1,0 +1,37 @@
+import test_tabs { css, open_tab }
+import ./player { add, open_door, text_of }
+import ./rules/chambers { Chamber }
+
+with test_tabs
+
+test "the hints lead through all seven chambers" {
+  set_time_limit(120s)
+  tab = open_tab("/")
+  for chamber in Chamber.all {
+    if chamber != :gate { tab.click("On to {chamber.title}") }
+    tab.click("Give me a hint")
+    expect tab.count(css(".hint")) == 1
+    tab.click("Another hint")
+    while tab.is_visible("Build it for me") {
+      tab.click("Build it for me")
+      tab.click(css("#builder .primary"))
+    }
+
+    doors = tab.texts(css("tr:not(:has(.ruled-out)) .door"))
+    open_door(tab, if doors[0] == "Sun" { :sun } else { :moon })
+    expect tab.is_visible("Safe, and proved")
+  }
+
+  expect tab.count(css(".sealed")) == 7
+}
+
+test "after a wasted coin, the hints offer a fresh start" {
+  tab = open_tab("/")
+  add(tab, [:meaning])
+  tab.click("Ask Asha")
+  tab.click("Give me a hint")
+  tab.click("Another hint")
+  tab.click("Start this chamber over")
+  tab.click("Build it for me")
+  expect text_of(tab, ".purse, .reading") == "2 coins left | Are you truthful?"
+}
