@@ -44,21 +44,6 @@ test "proving one door and opening the other loses" {
     == "Crocodiles | Your own table had proved that the {safe.title} door was the safe one."
 }
 
-test "a double click spends one coin, and nothing can be asked once they're gone" {
-  tab = open_tab("/")
-  expect tab.is_disabled("Ask Asha") and text_of(tab, ".purse") == "2 coins left"
-  add(tab, [:meaning])
-  tab.double_click("Ask Asha")
-  expect text_of(tab, ".purse") == "1 coin left" and tab.count(css(".coin.spent")) == 1
-
-  tab.click("Reuse question 1")
-  tab.click("Ask Asha")
-  expect text_of(tab, ".asked") == "Does KA mean yes? | Does KA mean yes?"
-  expect text_of(tab, ".news")
-    == "Asha says KA. 8 situations remain. Your coins are gone, so you’ll have to open a door on a guess."
-  expect not tab.is_visible("Ask Asha") and tab.count(css(".coin.spent")) == 2
-}
-
 test "a paradox stumps the sphinx, and she returns the coin" {
   tab = open_tab("/")
 

@@ -86,6 +86,8 @@ pub action open_door(door: Door) {
 
 pub fn add_piece(piece: Piece) { change_tablet(it => it.add(piece)) }
 
+pub fn snap_piece(piece: Piece, spot: Spot) { change_tablet(it => it.snap(piece, spot)) }
+
 pub fn remove_piece(spot: Spot) { change_tablet(it => it.remove(spot)) }
 
 pub fn put(spot: Spot, replacement: Draft) { change_tablet(it => it.put(spot, replacement)) }

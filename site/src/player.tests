@@ -16,8 +16,9 @@ pub fn oasis_door(tab: BrowserTab) -> Door {
   if tab.count(css(".tone-sun .oasis")) == 1 { :sun } else { :moon }
 }
 
+// This goes by the keyboard, since a press on a piece may start a drag, which needs a real browser.
 pub fn add(tab: BrowserTab, chosen: [Piece]) {
-  for piece in chosen { tab.click(piece.label) }
+  for piece in chosen { tab.press_in(piece.label, "enter") }
 }
 
 // Picks an option in one of the fields of the piece at a spot, such as "1.2".

@@ -75,3 +75,6 @@ pub fn Draft.spots(self) -> List<Spot> {
 }
 
 pub fn Draft.gaps(self) -> List<Spot> { @spots().filter(spot => @at(spot) == :gap) }
+
+// Numbers a spot as the sections of a book are, so the second part of the whole question is "1.2".
+pub fn spot_name(spot: [Int]) -> Text { "1" + spot.map(index => ".{index + 1}").join("") }

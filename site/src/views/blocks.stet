@@ -1,16 +1,14 @@
 // Draws a draft as blocks inside blocks.
 import icons { Icon }
 import ../game
-import ../rules/draft { Draft, Spot }
+import ../hand
+import ../rules/draft { Draft, Spot, spot_name }
 import ../rules/question { Fact, Who }
 import ../rules/situation { Door, Nature, Word }
 
-// Numbers a spot as the sections of a book are, so the second part of the whole question is "1.2".
-pub fn spot_name(spot: [Int]) -> Text { "1" + spot.map(index => ".{index + 1}").join("") }
-
 pub view Block(part: Draft, spot: Spot) {
   live name = spot_name(spot)
-  live is_target = game.tablet.target() == spot
+  live is_target = spot == (if hand.held is none { game.tablet.target() } else { hand.aim })
 
   if part is :gap {
     <button

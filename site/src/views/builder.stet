@@ -50,7 +50,7 @@ view Reading() {
     if game.question is some(question) {
       {sentence(question)}
     } else if game.tablet.draft == :gap {
-      "Click a piece to begin."
+      "Click a piece to begin, or drag it to the gap."
     } else {
       "{game.tablet.draft.gaps().size.with_noun("gap", "gaps")} left to fill."
     }

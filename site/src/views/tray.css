@@ -11,3 +11,13 @@
 
 .piece:enabled:hover { translate: 0 -2px }
 .piece:disabled { opacity: 0.3; text-decoration: line-through; cursor: not-allowed }
+
+.piece.held {
+  position: fixed;
+  z-index: 10;
+  translate: -50% -110%;
+  rotate: -3deg;
+  box-shadow: 0 8px 20px #000a;
+  white-space: nowrap;
+  pointer-events: none;
+}

@@ -1,5 +1,6 @@
 // The pieces that a question can be built from.
 import ../game
+import ../hand
 import ../rules/pieces { Piece }
 
 table tip(piece: Piece) -> Str {
@@ -15,10 +16,11 @@ table tip(piece: Piece) -> Str {
 }
 
 pub view Tray() {
-  <div class="tray">
+  <div class="tray" on.touchmove={if hand.held is not none { event.prevent_default() }}>
     <Shelf label="Facts" stock={Piece.all.filter(piece => piece.is_fact())}/>
     <Shelf label="Links" stock={Piece.all.filter(piece => not piece.is_fact())}/>
   </div>
+  if hand.held is some(piece) { <HeldPiece piece={piece}/> }
 }
 
 view Shelf(label: Str, stock: List<Piece>) {
@@ -36,7 +38,21 @@ view TrayPiece(piece: Piece) {
     data-tip={tip(piece)}
     disabled={not piece.is_offered_in(game.chamber)}
     on.click={game.add_piece(piece)}
+    on.pointerdown={hand.press(piece, event.handle)}
   >
     {piece.label}
   </button>
+}
+
+view HeldPiece(piece: Piece) {
+  <div
+    class="piece held"
+    class.piece-fact={piece.is_fact()}
+    class.piece-quote={piece == :would_say}
+    style.left="{hand.pointer.x}px"
+    style.top="{hand.pointer.y}px"
+    aria-hidden="true"
+  >
+    {piece.label}
+  </div>
 }

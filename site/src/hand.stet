@@ -1,0 +1,54 @@
+// The piece that's being dragged from the tray to the tablet.
+import browser
+import extra/sortable/dragging
+import ./game
+import ./rules/draft { Spot, spot_name }
+import ./rules/pieces { Piece }
+
+pub var held: Piece? = none
+
+// The spot that the piece would snap to if it were let go now.
+pub var aim: Spot? = none
+
+live drag = dragging.drag<Piece>(
+  on.lift: lift(value),
+  on.follow: @aim = spot_under_pointer(),
+  on.drop: drop(),
+  on.cancel: let_go(),
+)
+
+pub live pointer = @drag.pointer
+
+pub fn press(piece: Piece, handle: EventHandle) { @drag.begin(piece, handle) }
+
+fn lift(piece: Piece) {
+  @held = piece
+
+  // Otherwise, putting a piece back where it came from would click it.
+  @drag.capture_in(document.element("section#builder"))
+}
+
+task cancel_on_escape {
+  run while @held is not none
+
+  await Window.wait_for_key("Escape")
+  @drag.stop()
+  let_go()
+}
+
+fn drop() {
+  if @held is some(piece) and spot_under_pointer() is some(spot) { game.snap_piece(piece, spot) }
+  let_go()
+}
+
+fn let_go() { (@held, @aim) = (none, none) }
+
+fn spot_under_pointer() -> Spot? {
+  element = try document.element_from_point(@pointer.x, @pointer.y)
+  if element.closest("[data-spot]")?.get_attribute("data-spot") is some(name) {
+    return game.tablet.draft.spots().first_where(spot => spot_name(spot) == name)
+  }
+
+  // The bare tablet counts as its next gap, so a small gap needs no careful aim.
+  if element.closest(".tablet") is none { none } else { game.tablet.draft.gaps().first() }
+}
