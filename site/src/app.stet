@@ -6,6 +6,7 @@ import ./game
 import ./views/briefing { Briefing }
 import ./views/builder { Builder }
 import ./views/corridor { Corridor }
+import ./views/help { Help }
 import ./views/situations { Situations }
 import ./views/temple { Temple }
 import ./views/transcript { News, Transcript }
@@ -15,6 +16,7 @@ view Page() {
   <div class="page">
     <header class="masthead">
       <h1>"Three Sphinxes, " <em>"Two Words"</em></h1>
+      <Help/>
       <Corridor/>
     </header>
     <tabs.Panel id="chambers" class="chamber">

@@ -29,3 +29,11 @@ test "a door that's opened blind is luck or a loss, and each deal is new" {
 
   expect headlines.size == 2
 }
+
+test "the rules open and close" {
+  tab = open_tab("/")
+  tab.click("Rules")
+  expect tab.is_visible("Stumping a sphinx")
+  tab.click("Back to the sphinxes")
+  expect not tab.is_visible("Stumping a sphinx")
+}

@@ -1,0 +1,47 @@
+// The rules, in a dialog.
+import icons { Icon }
+import widgets/dialog
+
+pub view Help() {
+  var is_open = false
+
+  <button class="ghost" on.click={@is_open = true}><Icon name={icons.scroll_text}/>"Rules"</button>
+  if @is_open {
+    <dialog.Dialog class="rules" aria-label="The rules" on.close={@is_open = false}>
+      <h2 tabindex="-1" autofocus>"The rules"</h2>
+      <Rules/>
+      <button class="primary" on.click={@is_open = false}>"Back to the sphinxes"</button>
+    </dialog.Dialog>
+  }
+}
+
+view Rules() {
+  <Rule title="The sphinxes">
+    "One always tells the truth, one always lies, and the whimsical one ignores your question and "
+    "picks a word at random. They know each other, and they know the safe door. Of KA and ZU, one "
+    "means yes and the other no."
+  </Rule>
+  <Rule title="Building a question">
+    "Click a piece to put it in the next gap, or drag it where you like. A link wraps whatever it "
+    "lands on, and a fact replaces it. Select a piece by its dot to send the next one there. "
+    "Inside “if I asked Bast…”, “you” means Bast."
+  </Rule>
+  <Rule title="The table">
+    "It lists every situation that could be the true one, and what she’d say in each. Her reply "
+    "strikes out those where she couldn’t have given it."
+  </Rule>
+  <Rule title="Stumping a sphinx">
+    "If neither word would be true to her nature, she’s stumped. A paradox can do that, and so "
+    "can a question that turns on a choice not yet made, such as a whim. You get your coin back, "
+    "and her silence is evidence too. If both words would do, she picks one at random. The "
+    "whimsical sphinx is never stumped."
+  </Rule>
+  <Rule title="Proof or luck">
+    "Click a door to end the game. It’s proof only if that door is safe in every situation that "
+    "remains, and only proof earns a chamber’s seal."
+  </Rule>
+}
+
+view Rule(title: Str, children: view()) {
+  <div><h3>{title}</h3><p>children()</p></div>
+}
