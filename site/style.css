@@ -3,7 +3,7 @@
 @palette { color: #f2bd55 }
 
 /* It's always night at the temple, so there's no light theme. */
-:root {
+:root.dark {
   --background: #100e22;
   --card: #1a1733;
   --popover: #221e40;

@@ -55,7 +55,7 @@ test "a proof earns a seal, which outlasts a reload" {
   tab = open_tab("/")
   prove_through_asha(tab)
   tab.click("On to The Mirrors")
-  expect tab.is_focused(css("#builder"))
+  expect tab.is_focused(css("#briefing"))
   prove_through_asha(tab)
   tab.reload()
   expect text_of(tab, ".sealed, .briefing h2") == "I | II | III. The Quarry"

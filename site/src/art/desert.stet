@@ -12,8 +12,8 @@ pub view Desert() {
         style.animation-delay="{-(star % 7)}s"
       />
     }
-    <Pyramid x={340} height={150}/>
-    <Pyramid x={560} height={115}/>
+    <Pyramid x={355} height={190}/>
+    <Pyramid x={548} height={160}/>
     <Pyramid x={760} height={90}/>
     <Pyramid x={130} height={80}/>
     <path fill="#3a2650" d="M 0 236 Q 150 212 320 238 T 620 234 T 900 228 V 300 H 0 Z"/>

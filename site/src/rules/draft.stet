@@ -59,7 +59,7 @@ pub fn Draft.at(self, spot: [Int]) -> Draft? {
 
 // Returns none if there's no such spot.
 pub fn Draft.replaced(self, spot: [Int], replacement: Draft) -> Draft? {
-  [index, ..] = spot else return replacement
+  [index, ..] = spot else return copy replacement
   parts = @parts()
   @with_part(index, try (try parts.get(index)).replaced(spot[1..], replacement))
 }

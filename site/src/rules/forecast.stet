@@ -13,7 +13,7 @@ pub fn outcomes(notebook: Notebook, sphinx: Sphinx, question: Question) -> List<
   all_replies
     .map(reply => Outcome {
       reply,
-      remaining: notebook.remaining_after(Exchange { sphinx, question, reply }),
+      remaining: notebook.remaining_after(Exchange { sphinx, question: copy question, reply }),
     })
     .filter(outcome => not outcome.remaining.is_empty())
 }

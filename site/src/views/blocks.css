@@ -1,5 +1,8 @@
 .block { display: flex; align-items: center; padding: 0.25rem 0; animation: snap 0.2s ease-out }
 
+/* Every other level is darker, so that a link stands out from the one around it. */
+.inset:not(.piece-fact) { background: color-mix(in srgb, var(--face) 62%, #000) }
+
 .words { display: flex; flex-wrap: wrap; align-items: center; gap: 0.3rem }
 .words > span, .words > strong { white-space: nowrap }
 .words > strong { padding: 0 0.2rem }

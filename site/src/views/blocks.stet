@@ -25,6 +25,7 @@ pub view Block(part: Draft, spot: Spot) {
     <div
       class="piece block"
       class.piece-fact={part is :fact(_)}
+      class.inset={spot.size % 2 == 1}
       class.piece-quote={part is :would_say(_, _, _)}
       class.target={@is_target}
       data-spot={@name}

@@ -1,3 +1,4 @@
+.briefing { outline: none }
 .purse { display: flex; align-items: center; gap: 0.3rem; color: var(--gold); font-weight: 600 }
 
 .coin {
@@ -22,4 +23,4 @@
 }
 
 .inscription small { color: #d9bfa6; font-size: 0.7rem; letter-spacing: 0.12em; text-transform: uppercase }
-.inscription q { color: #ffe19a; font: 600 1.2rem/1.35 var(--font-heading); quotes: none }
+.inscription q { color: #ffe19a; font: 600 1.2rem/1.35 var(--font-heading); quotes: none; text-wrap: balance }

@@ -3,14 +3,14 @@ import ../game
 import ./hints { Hints }
 
 pub view Briefing() {
-  <section class="panel briefing" aria-label="This chamber">
+  <section id="briefing" class="panel briefing" aria-label="This chamber" tabindex="-1">
     <header>
       <h2>"{game.chamber.numeral}. {game.chamber.title}"</h2>
       <Purse/>
     </header>
     <p class="muted">
       "One sphinx is truthful, one lies, and one answers on a whim. They say only KA and ZU, and you "
-      "don’t know which is yes. Each answer costs a coin. Prove which door is safe."
+      "don’t know which is yes. Each answer costs a coin. Prove which door is safe, and open it."
     </p>
     <p class="inscription">
       <small>"Carved here, and true"</small> <q>{game.chamber.inscription()}</q>

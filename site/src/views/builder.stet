@@ -26,20 +26,7 @@ pub view Builder() {
     <div class="tablet" tabindex="-1"><Block part={game.tablet.draft} spot={[]}/></div>
     <footer>
       <Reading/>
-      <div class="segmented" role="group" aria-label="Whom to ask">
-        for sphinx in Sphinx.all {
-          <button
-            class="tone-{sphinx.name}"
-            aria-pressed={game.addressed == sphinx}
-            on.click={game.turn_to(sphinx)}
-          >
-            {sphinx.title}
-          </button>
-        }
-      </div>
-      <button class="primary" disabled={game.question is none} on.click={game.ask()}>
-        "Ask {game.addressed.title}"
-      </button>
+      <AskControls/>
     </footer>
     if game.question is some(question) { <Outlook question={question}/> }
   </section>
@@ -55,4 +42,23 @@ view Reading() {
       "{game.tablet.draft.gaps().size.with_noun("gap", "gaps")} left to fill."
     }
   </p>
+}
+
+view AskControls() {
+  <div class="row">
+    <div class="segmented" role="group" aria-label="Whom to ask">
+      for sphinx in Sphinx.all {
+        <button
+          class="tone-{sphinx.name}"
+          aria-pressed={game.addressed == sphinx}
+          on.click={game.turn_to(sphinx)}
+        >
+          {sphinx.title}
+        </button>
+      }
+    </div>
+    <button class="primary" disabled={game.question is none} on.click={game.ask()}>
+      "Ask {game.addressed.title}"
+    </button>
+  </div>
 }

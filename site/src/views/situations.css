@@ -1,5 +1,3 @@
-.situations { --background: var(--card) }
-
 /* The rows are tight, so that all 24 can be seen at once. */
 .situations :global(table) { width: 100%; font-size: 0.83rem }
 .situations :global(td) { height: 1.55rem; padding: 0 0.45rem }
@@ -21,3 +19,12 @@
 .note[data-note="KA or ZU"] { box-shadow: inset 0 0 0 1px #7d75ab }
 .note[data-note="stumped"] { background: #763571; color: #fff }
 .note.truth { background: var(--gold); color: var(--ink) }
+
+@media (width < 36rem) {
+  .panel.situations { padding-inline: 0.3rem }
+  header { padding-inline: 0.7rem }
+  .situations :global(:is(td, th)) { padding: 0 0.15rem; font-size: 0.7rem }
+  .situations :global(th button) { margin: 0; padding: 0; font-size: inherit }
+  .situations :global(th svg) { display: none }
+  .note { padding-inline: 0.3rem; font-size: 0.65rem }
+}

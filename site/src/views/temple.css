@@ -10,7 +10,7 @@
   border: 1px solid var(--border);
   border-radius: 14px;
   outline: none;
-  scroll-margin: 0.75rem;
+  scroll-margin: 4.5rem;
 }
 
 /* The floor. */
@@ -96,3 +96,11 @@
 }
 
 @keyframes pop { from { opacity: 0; scale: 0.4 } 70% { scale: 1.12 } }
+
+@media (width < 36rem) {
+  .temple { gap: 0 2px; padding-inline: 4px }
+  .plinth { font-size: 0.75rem }
+  .doorway .plinth { letter-spacing: -0.03em }
+  .tag { padding-inline: 0.3rem; font-size: 0.65rem }
+  .bubble { padding-inline: 0.7rem; font-size: 1.2rem }
+}

@@ -7,6 +7,7 @@
   background: color-mix(in srgb, var(--tone) 12%, var(--card));
   font-size: 0.95rem;
   text-align: center;
+  text-wrap: balance;
 }
 
 .news.settled { --tone: var(--proof) }

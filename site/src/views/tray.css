@@ -10,7 +10,7 @@
 }
 
 .piece:enabled:hover { translate: 0 -2px }
-.piece:disabled { opacity: 0.3; text-decoration: line-through; cursor: not-allowed }
+.piece:disabled { opacity: 0.4; text-decoration: line-through; cursor: not-allowed }
 
 .piece.held {
   position: fixed;
@@ -20,4 +20,9 @@
   box-shadow: 0 8px 20px #000a;
   white-space: nowrap;
   pointer-events: none;
+}
+
+@media (width < 36rem) {
+  .tray { grid-template-columns: 1fr }
+  .tray > .muted { display: none }
 }

@@ -20,6 +20,9 @@ pub view Tray() {
     <Shelf label="Facts" stock={Piece.all.filter(piece => piece.is_fact())}/>
     <Shelf label="Links" stock={Piece.all.filter(piece => not piece.is_fact())}/>
   </div>
+  if Piece.all.any(piece => not piece.is_offered_in(game.chamber)) {
+    <small class="muted">"What’s struck out can’t be used in this chamber."</small>
+  }
   if hand.held is some(piece) { <HeldPiece piece={piece}/> }
 }
 

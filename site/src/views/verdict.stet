@@ -55,7 +55,7 @@ view Onward(is_proved: Bool) {
   if is_proved and @next is none {
     <p class="finale">"All seven chambers are proved. The sphinxes have nothing left to hide."</p>
   }
-  <div class="row" on.click={Window.focus("builder")}>
+  <div class="row" on.click={Window.focus("briefing")}>
     <button class.primary={not is_proved} on.click={game.deal_again()}>
       "Play this chamber again"
     </button>
