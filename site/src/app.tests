@@ -37,3 +37,9 @@ test "the rules open and close" {
   tab.click("Back to the sphinxes")
   expect not tab.is_visible("Stumping a sphinx")
 }
+
+test "clicking at random breaks nothing" {
+  set_time_limit(120s)
+  tab = open_tab("/")
+  tab.run_random_steps(150)
+}

@@ -10,6 +10,11 @@ pub type Lesson = proves(Door) | rules_out(Int) | nothing
 
 // Has an outcome for each reply that's possible in some remaining situation, and for no other.
 pub fn outcomes(notebook: Notebook, sphinx: Sphinx, question: Question) -> List<Outcome> {
+  claim every outcome in result {
+    outcome.remaining
+      == notebook.remaining_after(Exchange { sphinx, question, reply: outcome.reply })
+  }
+
   all_replies
     .map(reply => Outcome {
       reply,

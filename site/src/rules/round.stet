@@ -24,6 +24,8 @@ pub type Round { truth: Situation, pub readonly notebook: Notebook, pub readonly
 
 pub fn Round.new(chamber: Chamber, truth: Situation) -> Round {
   require chamber.admits(truth)
+  claim result.truth == truth and result.ending is none
+  claim result.notebook.chamber == chamber and result.notebook.exchanges.is_empty()
 
   Round { truth, notebook: Notebook(chamber), ending: none }
 }

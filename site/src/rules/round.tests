@@ -1,3 +1,5 @@
+import ./forecast { outcomes }
+
 const dealt = Situation { truthful: :asha, liar: :bast, yes: :zu, safe: :moon }
 
 const are_you_truthful = Question.fact(:has_nature(:you, :truthful))
@@ -41,4 +43,20 @@ test "the whimsical sphinx follows her whim, and nothing is learned" (whim: Word
   var round = Round(:mirrors, dealt)
   expect round.ask(:cleo, is_moon_safe, whim) == :says(whim)
   expect round.notebook.remaining.size == 8 and round.notebook.coins == 0
+}
+
+test "any run of questions goes as it was forecast" (
+  chamber: Chamber,
+  truth: Situation,
+  steps: List<(Sphinx, Question, Word)>,
+) {
+  if not chamber.admits(truth) { return }
+  var round = Round(chamber, truth)
+  for (sphinx, question, whim) in steps {
+    foreseen = outcomes(round.notebook, sphinx, question)
+    reply = round.ask(sphinx, question, whim) else break
+    remaining = round.notebook.remaining
+    expect foreseen.any(outcome => outcome.reply == reply and outcome.remaining == remaining)
+    expect Set.of(remaining).size == remaining.size
+  }
 }
