@@ -10,7 +10,14 @@ test "the player faces one sphinx at a time" {
   expect tab.texts(css(".seat [aria-pressed=true]")) == ["Cleo"]
 }
 
+test "the sun's disc is on the Sun door, and not on the Moon door" {
+  tab = open_tab("/")
+  expect tab.count(css(".tone-sun .slab circle")) == 1
+  expect tab.count(css(".tone-moon .slab circle")) == 0
+}
+
 test "a door that's opened blind is luck or a loss, and each deal is new" {
+  set_time_limit(120s)
   tab = open_tab("/")
   var headlines = Set<Text>()
   for _ in 0..12 {

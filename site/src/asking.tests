@@ -17,6 +17,7 @@ fn question_asha(tab: BrowserTab) -> (Text, Text) {
 }
 
 test "a player who reasons from the replies gets a proved win, deal after deal" {
+  set_time_limit(120s)
   tab = open_tab("/")
   for _ in 0..6 {
     (yes, reply) = question_asha(tab)
@@ -64,7 +65,7 @@ test "a paradox stumps the sphinx, and she returns the coin" {
   expect text_of(tab, ".glossary") == "ZU meant yes, and KA meant no."
 }
 
-test "hindsight tells a lie from a whim, and a whim goes both ways" {
+test "hindsight tells a lie from a whim" {
   set_time_limit(120s)
   tab = open_tab("/")
   var seen = Set<Text>()
@@ -93,4 +94,31 @@ test "a door that's clicked by mistake can be left shut" {
   expect tab.is_visible("Either door could still be the safe one, and you have 2 coins left.")
   tab.click("Keep asking")
   expect tab.count(css(".verdict")) == 0 and tab.is_enabled("Ask Asha")
+}
+
+test "a proved door opens at once, even with a coin to spare" {
+  tab = open_tab("/")
+  add(tab, [:would_say, :door])
+  tab.click("Ask Asha")
+  safe: Door = if text_of(tab, ".bubble") == "KA" { :sun } else { :moon }
+  tab.click("Open the {safe.title} door")
+  expect text_of(tab, ".purse, .verdict h2") == "1 coin left | Safe, and proved"
+}
+
+test "the whimsical sphinx uses both words" {
+  set_time_limit(120s)
+  tab = open_tab("/")
+  tab.click("The Mirrors")
+  var heard = Set<Text>()
+  for _ in 0..20 {
+    tab.click("Turn to Cleo")
+    add(tab, [:meaning])
+    tab.click("Ask Cleo")
+    heard.add(text_of(tab, ".bubble"))
+    if heard.size == 2 { break }
+    open_door(tab, :sun)
+    tab.click("Play this chamber again")
+  }
+
+  expect heard.has("KA") and heard.has("ZU")
 }

@@ -39,6 +39,14 @@ test "the Quarry has only the plainest pieces" {
     == [:own_answer, :alike, :would_say]
 }
 
+test "the Silence and the Serpent each do without one way to stump a sphinx" {
+  tab = open_tab("/")
+  tab.click("The Silence")
+  expect text_of(tab, ".shelf :disabled") == "your answer is…"
+  tab.click("The Serpent")
+  expect text_of(tab, ".shelf :disabled") == "what would she say if asked"
+}
+
 test "a round that's left half done is there on coming back" {
   tab = open_tab("/")
   add(tab, [:nature])
