@@ -53,7 +53,7 @@ pub proof fn plain_questions_get_plain_answers(
     == ((word == situation.yes) != holds(question, situation, situation.liar))
 
   plain_truth(question, situation, situation.truthful, word)
-  plain_truth(question, situation, situation.liar, word)
+  plain_truth(question, situation, situation.liar, word)  // "You" means someone else to her.
 }
 
 pub proof fn a_whim_can_be_either_word(question: Question, situation: Situation, sphinx: Sphinx) {
@@ -74,5 +74,5 @@ pub proof fn asking_about_asking_cancels_the_lie(
     == ((word == :ka) == holds(question, situation, sphinx))
 
   plain_truth(question, situation, sphinx, :ka)
-  plain_truth(question, situation, sphinx, :zu)
+  plain_truth(question, situation, sphinx, :zu)  // The inner question is weighed for both words.
 }
