@@ -11,8 +11,24 @@ fn open_wide() -> BrowserTab {
   tab
 }
 
+fn open_phone() -> BrowserTab {
+  tab = open_blank_tab()
+  tab.add_touch_screen()
+  tab.resize(390, 1400)
+  tab.visit("/")
+  tab
+}
+
+// A step won't aim at a disabled button, as a player can. So this finds where a piece lies in the
+// tray, whether or not it's struck out.
+fn place_in_tray(tab: BrowserTab, piece: Str) -> (F64, F64) {
+  (tray, button) = (tab.bounding_box(css(".tray")), tab.bounding_box(piece))
+  (button.x - tray.x + 10.0, button.y - tray.y + 10.0)
+}
+
 fn carry(tab: BrowserTab, piece: Str, to: Str) {
-  tab.point_at(piece, 10.0, 10.0)
+  (x, y) = place_in_tray(tab, piece)
+  tab.point_at(css(".tray"), x, y)
   tab.pointer_down()
   tab.point_at(to, 10.0, 10.0)
   tab.point_at(to, 12.0, 12.0)
@@ -47,10 +63,7 @@ test "a drag that's canceled, dropped elsewhere or put back adds nothing" {
 }
 
 test "a finger taps a piece or rests to lift it, and an interrupted touch adds nothing" {
-  tab = open_blank_tab()
-  tab.add_touch_screen()
-  tab.resize(390, 1400)
-  tab.visit("/")
+  tab = open_phone()
   tab.tap("not")
   for is_interrupted in [true, false] {
     tab.finger_down("a door is safe", 10.0, 10.0)
@@ -76,4 +89,93 @@ test "a double click spends one coin, and nothing can be asked once they're gone
   expect text_of(tab, ".news")
     == "Asha says KA. 8 situations remain. Your coins are gone, so you’ll have to open a door on a guess."
   expect not tab.is_visible("Ask Asha") and tab.count(css(".coin.spent")) == 2
+}
+
+test "a struck-out piece doesn't lift, or reach the gap" {
+  tab = open_wide()
+  tab.click("The Quarry")
+  carry(tab, "what would she say if asked", "Gap 1")
+  expect tab.count(css(".held")) == 0
+  tab.pointer_up()
+  expect tab.count(css(".block")) == 0 and tab.is_disabled("Undo")
+  expect text_of(tab, ".purse") == "1 coin left"
+}
+
+test "a struck-out piece neither wraps nor replaces a piece, and leaves nothing to undo" {
+  tab = open_wide()
+  tab.click("The Quarry")
+  add(tab, [:door])
+  for piece in ["exactly when", "your answer is…"] {
+    carry(tab, piece, "Select piece 1")
+    tab.pointer_up()
+    expect text_of(tab, ".reading") == "Is the Sun door safe?"
+  }
+
+  tab.click("Undo")
+  expect tab.count(css(".block")) == 0 and tab.is_disabled("Undo")
+}
+
+test "a finger can't lift a struck-out piece" {
+  tab = open_phone()
+  tab.tap("The Silence")
+  (x, y) = place_in_tray(tab, "your answer is…")
+  tab.finger_down(css(".tray"), x, y)
+  wait(1s)
+  expect tab.count(css(".held")) == 0
+  tab.finger_move("Gap 1", 10.0, 10.0)
+  tab.finger_up()
+  expect tab.count(css(".block")) == 0
+}
+
+test "a piece that's struck out in one chamber can be dragged in another" {
+  tab = open_wide()
+  tab.click("The Serpent")
+  carry(tab, "what would she say if asked", "Gap 1")
+  tab.pointer_up()
+  expect tab.count(css(".block")) == 0
+
+  tab.click("The Mirrors")
+  tab.drag("what would she say if asked", "Gap 1")
+  tab.drag("a door is safe", "Gap 1.1")
+  expect text_of(tab, ".reading") == "If I asked you “Is the Sun door safe?”, would you say KA?"
+}
+
+test "after a try at a struck-out piece, the chamber's own pieces are dragged and asked" {
+  tab = open_wide()
+  tab.click("The Quarry")
+  carry(tab, "exactly when", "Gap 1")
+  tab.pointer_up()
+  tab.drag("and", "Gap 1")
+  tab.drag("a door is safe", "Gap 1.1")
+  tab.drag("a word means yes", "Gap 1.2")
+  tab.click("Turn to Bast")
+  expect text_of(tab, ".reading") == "Is it true that the Sun door is safe and KA means yes?"
+  expect text_of(tab, ".outlook strong, .lesson")
+    == "If she says KA | Moon is proved | If she says ZU | 2 ruled out"
+  tab.click("Ask Bast")
+  expect text_of(tab, ".purse") == "0 coins left"
+}
+
+test "a piece that's carried into a chamber where it's struck out can't be dropped there" {
+  tab = open_wide()
+  tab.click("The Mirrors")
+  carry(tab, "what would she say if asked", "Gap 1")
+  tab.press_in("The Mirrors", "right")
+  expect text_of(tab, ".briefing h2") == "III. The Quarry"
+  tab.point_at("Gap 1", 10.0, 10.0)
+  tab.pointer_up()
+  expect tab.count(css(".held, .block")) == 0 and tab.is_disabled("Undo")
+}
+
+test "a piece that's struck out between the press and the move doesn't lift" {
+  tab = open_wide()
+  tab.click("The Mirrors")
+  tab.point_at("exactly when", 10.0, 10.0)
+  tab.pointer_down()
+  tab.press_in("The Mirrors", "right")
+  expect text_of(tab, ".briefing h2") == "III. The Quarry"
+  tab.point_at("Gap 1", 10.0, 10.0)
+  expect tab.count(css(".held")) == 0
+  tab.pointer_up()
+  expect tab.count(css(".block")) == 0
 }
