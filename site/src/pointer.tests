@@ -2,6 +2,8 @@ import test_tabs { BrowserTab, css, open_blank_tab, open_tab, wait }
 
 // These need layout, so they run in Chromium.
 import ./player { add, text_of }
+import ./rules/chambers { Chamber }
+import ./rules/pieces { Piece }
 
 with test_tabs
 
@@ -178,4 +180,30 @@ test "a piece that's struck out between the press and the move doesn't lift" {
   expect tab.count(css(".held")) == 0
   tab.pointer_up()
   expect tab.count(css(".block")) == 0
+}
+
+test "in every chamber, a piece can be dragged just if it isn't struck out" {
+  set_time_limit(120s)
+  tab = open_wide()
+  for chamber in Chamber.all {
+    tab.click(chamber.title)
+    add(tab, [:either])
+    for piece in Piece.all {
+      tab.click("Gap 1.2")
+      is_offered = tab.is_enabled(css(".shelf button", text: piece.label))
+      carry(tab, css(".shelf button", text: piece.label), "Gap 1.1")
+      expect (tab.count(css(".held")) == 1) == is_offered
+      tab.pointer_up()
+      expect (tab.count(css(".block")) == 2) == is_offered
+      if is_offered {
+        tab.click("Undo")
+      } else {
+        expect tab.attribute(css(".target"), "data-spot") == "1.2"
+        tab.click("Gap 1.2")
+      }
+    }
+
+    tab.click("Undo")
+    expect tab.count(css(".block")) == 0 and tab.is_disabled("Undo")
+  }
 }

@@ -2,6 +2,7 @@
 // notebook can give it away.
 import ./answers { Reply, choice_of }
 import ./chambers { Chamber }
+import ./pieces { has_struck_out_piece }
 import ./question { Question }
 import ./situation { Situation, Sphinx }
 
@@ -26,6 +27,8 @@ pub type Notebook {
   // Each answer has cost a coin, and a stumped sphinx has cost nothing.
   claim @coins == @chamber.coins - @exchanges.count(exchange => exchange.reply != :stumped)
   claim @coins >= 0
+  // No sphinx has heard a piece that's struck out in her chamber.
+  claim every exchange in @exchanges { not has_struck_out_piece(exchange.question, @chamber) }
 
 pub fn Notebook.new(chamber: Chamber) -> Notebook {
   Notebook { chamber, exchanges: [], remaining: chamber.situations(), coins: chamber.coins }

@@ -1,6 +1,7 @@
 // The kinds of piece in the tray, and the chambers that do without some of them.
 import ./chambers { Chamber }
 import ./draft { Draft }
+import ./question { Question }
 
 pub table Piece | label: Str {
   door          | "a door is safe"
@@ -34,4 +35,23 @@ pub table Piece.is_offered_in(self, chamber: Chamber) -> Bool {
   :own_answer                         | :silence => false
   :would_say                          | :serpent => false
   _                                   | _        => true
+}
+
+// Whether a piece is anywhere in a question, however deep.
+spec fn is_in(piece: Piece, question: Question) -> Bool {
+  match question {
+    :fact(:is_safe(_)) => piece == :door
+    :fact(:has_nature(_, _)) => piece == :nature
+    :fact(:means_yes(_)) => piece == :meaning
+    :fact(:you_answer(_)) => piece == :own_answer
+    :denial(inner) => piece == :denial or is_in(piece, inner)
+    :joined(:both, left, right) => piece == :both or is_in(piece, left) or is_in(piece, right)
+    :joined(:either, left, right) => piece == :either or is_in(piece, left) or is_in(piece, right)
+    :joined(:alike, left, right) => piece == :alike or is_in(piece, left) or is_in(piece, right)
+    :would_say(_, _, inner) => piece == :would_say or is_in(piece, inner)
+  }
+}
+
+pub spec fn has_struck_out_piece(question: Question, chamber: Chamber) -> Bool {
+  any piece: Piece { is_in(piece, question) and not piece.is_offered_in(chamber) }
 }
