@@ -19,6 +19,16 @@ It's written in Stet, whose pages are experimental, and it has been tried only i
 - Each question is evaluated in every remaining situation, and the true one is never discarded.
 - A question with no consistent answer stumps the sphinx, and is refunded.
 - A win is proved only when all the remaining situations share the same safe door.
+- A piece that's struck out in a chamber doesn't lift when it's dragged, and trying changes nothing. It can't get into a question in any other way, so no sphinx there ever hears it.
+- Any question that fits on the tablet and uses only the chamber's own pieces can be asked, while there's a coin left and no door is open.
+
+Three chambers lack some pieces, and the other four have them all.
+
+| Chamber | Struck out |
+|-|-|
+| The Quarry | “your answer is…”, “exactly when” and “what would she say if asked” |
+| The Silence | “your answer is…” |
+| The Serpent | “what would she say if asked” |
 
 SPEC.md leaves these open, and this is how they were decided.
 
@@ -27,6 +37,7 @@ SPEC.md leaves these open, and this is how they were decided.
 - A sphinx who'd be stumped wouldn't say either word. Inside “if I asked Bast”, “you” means Bast.
 - Being stumped is evidence, so it strikes out the situations in which she would have answered.
 - A question has at most 16 pieces.
+- If you change chamber in the middle of a drag, and drop a piece where it's struck out, the tablet refuses it and says why.
 
 ## What's proved
 
@@ -34,7 +45,8 @@ These hold for every question, however deeply it's nested. What a question means
 
 - A sphinx gives only a consistent answer, and is stumped exactly when there's none.
 - A situation remains exactly if it fits the chamber's inscription and every reply so far, and the true one always remains.
-- An answer costs one coin, and a stumped sphinx costs none. A question is refused only when the coins are gone or a door has been opened.
+- An answer costs one coin, and a stumped sphinx costs none. A question is refused only when the coins are gone, a door has been opened, or it has a piece that's struck out in the chamber.
+- No sphinx hears a question with a piece that's struck out in her chamber, and no tablet holds a piece that's struck out in the chamber that it was made for.
 - Only the first door that's opened counts. It loses exactly if it's the unsafe one, and is called proved exactly if it's safe in every remaining situation.
 - As a check on the definition itself: to a question that doesn't mention anyone's answer, the truthful sphinx tells the truth and the liar lies. Putting it inside “If I asked you…, would you say KA?” gets KA from either of them exactly when it's true.
 
@@ -44,6 +56,7 @@ The proofs are about calls that return, and about the rules rather than the page
 
 - That every chamber can be won by proof, with its own coins and pieces. The worked answer is played against every deal and every whim.
 - Building a question from pieces, and its English wording.
+- Which pieces each chamber lacks, that the page gives each chamber its own tablet, and that a struck-out piece doesn't lift.
 - That the forecast includes the reply that comes, and that no situation is counted twice.
 - All that the page shows and does, including the table, the forecast, the verdict, the dealing, dragging, Undo, the seals and the fit on a phone.
 

@@ -50,6 +50,15 @@ test "Undo takes back a clearing, a removal and a choice in a field" {
   expect tab.value("Door") == "sun"
 }
 
+test "Undo doesn't bring back a selection" {
+  tab = open_tab("/")
+  add(tab, [:either])
+  tab.click("Gap 1.2")
+  add(tab, [:door])
+  tab.click("Undo")
+  expect tab.attribute(css(".target"), "data-spot") == "1.1"
+}
+
 test "a piece that has nowhere to go is refused, with the reason" {
   tab = open_tab("/")
   add(tab, [:denial, :door, :meaning])

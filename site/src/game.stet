@@ -16,8 +16,8 @@ import ./rules/tablet { Refusal, Tablet }
 data Visit {
   round: Round,
   addressed: Sphinx = :asha,
-  tablet: Tablet = Tablet {},
-  history: History<Draft> = History<Draft>.new(),
+  tablet: Tablet,
+  history: History<Tablet> = History<Tablet>.new(),
   hints_read: Int = 0,
 }
 
@@ -39,7 +39,7 @@ pub live can_undo = @visit.history.can_undo()
 
 fn deal(place: Chamber) -> Visit {
   situations = place.situations()
-  Visit { round: Round(place, situations[Random.below(situations.size)]) }
+  Visit { round: Round(place, situations[Random.below(situations.size)]), tablet: Tablet(place) }
 }
 
 pub fn deal_again() { @visit = Visit { ..deal(@chamber), hints_read: @hints_read } }
@@ -101,8 +101,10 @@ pub fn lay_out(whole: Question) {
 pub fn toggle_selection(spot: Spot) { @visit.tablet.toggle_selection(spot) }
 
 pub fn undo_change() {
-  var earlier = @visit.tablet.draft
-  if @visit.history.undo(edit earlier) { @visit.tablet = Tablet { draft: earlier } }
+  var earlier = @visit.tablet
+  if not @visit.history.undo(edit earlier) { return }
+  earlier.selected = none
+  @visit.tablet = earlier
 }
 
 fn change_tablet(change: fn(edit Tablet) fails Refusal) {
@@ -112,7 +114,7 @@ fn change_tablet(change: fn(edit Tablet) fails Refusal) {
     return
   }
 
-  if changed.draft != @visit.tablet.draft { @visit.history.record(@visit.tablet.draft) }
+  if changed.draft != @visit.tablet.draft { @visit.history.record(@visit.tablet) }
   @visit.tablet = changed
 }
 
@@ -120,4 +122,5 @@ table excuse(refusal: Refusal) -> Str {
   :full         => "The tablet is full. Take a piece out first."
   :no_gap       => "There’s no gap for that. Add “and” or “or” first, or select the piece to replace."
   :no_such_spot => "That place is no longer on the tablet."
+  :struck_out   => "That piece can’t be used in this chamber."
 }

@@ -22,6 +22,12 @@ pub live pointer = @drag.pointer
 pub fn press(piece: Piece, handle: EventHandle) { @drag.begin(piece, handle) }
 
 fn lift(piece: Piece) {
+  // A disabled button can still be pressed, and the chamber may have changed since the press.
+  if not piece.is_offered_in(game.chamber) {
+    @drag.stop()
+    return
+  }
+
   @held = piece
 
   // Otherwise, putting a piece back where it came from would click it.

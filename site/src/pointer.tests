@@ -167,6 +167,7 @@ test "a piece that's carried into a chamber where it's struck out can't be dropp
   tab.point_at("Gap 1", 10.0, 10.0)
   tab.pointer_up()
   expect tab.count(css(".held, .block")) == 0 and tab.is_disabled("Undo")
+  expect tab.has_text(css(".toasts"), "That piece can’t be used in this chamber.")
 }
 
 test "a piece that's struck out between the press and the move doesn't lift" {

@@ -1,4 +1,5 @@
 // A question that's still being put together, so it may have gaps.
+import ./pieces { Piece, is_in, is_in_draft }
 import ./question { Fact, Joint, Question, Who }
 import ./situation { Word }
 
@@ -13,6 +14,8 @@ pub type Draft =
 pub type Spot = List<Int>
 
 pub fn Draft.of(question: Question) -> Draft {
+  claim every piece: Piece { is_in_draft(piece, result) == is_in(piece, question) }
+
   match question {
     :fact(fact) => :fact(fact)
     :denial(inner) => :denial(Draft.of(inner))

@@ -2,7 +2,8 @@
 // notebook can give it away.
 import ./answers { Reply, choice_of }
 import ./chambers { Chamber }
-import ./pieces { has_struck_out_piece }
+import ./draft { Draft }
+import ./pieces { has_struck_out_piece, offers_all }
 import ./question { Question }
 import ./situation { Situation, Sphinx }
 
@@ -40,7 +41,7 @@ pub fn Notebook.remaining_after(self, exchange: Exchange) -> List<Situation> {
 }
 
 pub fn Notebook.record(edit self, take exchange: Exchange) {
-  require @coins > 0
+  require @coins > 0 and offers_all(@chamber, Draft.of(exchange.question))
   claim @remaining == (old self).remaining_after(exchange)
 
   @remaining = @remaining_after(exchange)

@@ -37,8 +37,39 @@ pub table Piece.is_offered_in(self, chamber: Chamber) -> Bool {
   _                                   | _        => true
 }
 
+table outermost(draft: Draft) -> Piece? {
+  :gap                     => none
+  :fact(:is_safe(_))       => :door
+  :fact(:has_nature(_, _)) => :nature
+  :fact(:means_yes(_))     => :meaning
+  :fact(:you_answer(_))    => :own_answer
+  :denial(_)               => :denial
+  :joined(:both, _, _)     => :both
+  :joined(:either, _, _)   => :either
+  :joined(:alike, _, _)    => :alike
+  :would_say(_, _, _)      => :would_say
+}
+
+// Whether a chamber offers every piece of a draft.
+pub fn offers_all(chamber: Chamber, draft: Draft) -> Bool {
+  claim result == every piece: Piece {
+    piece.is_offered_in(chamber) or not is_in_draft(piece, draft)
+  }
+
+  top = outermost(draft) else return true
+  top.is_offered_in(chamber) and draft.parts().all(part => offers_all(chamber, part))
+}
+
+pub spec fn is_in_draft(piece: Piece, draft: Draft) -> Bool {
+  outermost(draft) == piece or match draft {
+    :gap | :fact(_) => false
+    :denial(inner) | :would_say(_, _, inner) => is_in_draft(piece, inner)
+    :joined(_, left, right) => is_in_draft(piece, left) or is_in_draft(piece, right)
+  }
+}
+
 // Whether a piece is anywhere in a question, however deep.
-spec fn is_in(piece: Piece, question: Question) -> Bool {
+pub spec fn is_in(piece: Piece, question: Question) -> Bool {
   match question {
     :fact(:is_safe(_)) => piece == :door
     :fact(:has_nature(_, _)) => piece == :nature

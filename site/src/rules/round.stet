@@ -1,8 +1,10 @@
 // One game in one chamber, from the deal to the naming of a door.
 import ./answers { Reply, choice_of }
 import ./chambers { Chamber }
+import ./draft { Draft }
 import ./logic { is_consistent }
 import ./notebook { Exchange, Notebook }
+import ./pieces { has_struck_out_piece, offers_all }
 import ./question { Question }
 import ./situation { Door, Situation, Sphinx, Word, agreed_door }
 
@@ -33,9 +35,12 @@ pub fn Round.new(chamber: Chamber, truth: Situation) -> Round {
 pub fn Round.takes_questions(self) -> Bool { @ending is none and @notebook.coins > 0 }
 
 // `whim` is the word that the sphinx picks if both are open to her. Returns none if the round takes
-// no more questions.
+// no more questions, or if this one has a piece that's struck out in the chamber.
 pub fn Round.ask(edit self, sphinx: Sphinx, question: Question, whim: Word) -> Reply? {
-  claim (result is none) == (old @ending is not none or old @notebook.coins == 0)
+  claim (result is none)
+    == (old @ending is not none
+      or old @notebook.coins == 0
+      or has_struck_out_piece(question, @notebook.chamber))
   claim @truth == old @truth
     and @ending == old @ending
     and @notebook.chamber == old @notebook.chamber
@@ -51,7 +56,7 @@ pub fn Round.ask(edit self, sphinx: Sphinx, question: Question, whim: Word) -> R
     @notebook.exchanges == old @notebook.exchanges + [Exchange { sphinx, question, reply }]
   }
 
-  if not @takes_questions() { return none }
+  if not @takes_questions() or not offers_all(@notebook.chamber, Draft.of(question)) { return none }
   reply = choice_of(@truth, sphinx, question).reply(whim)
   @notebook.record(Exchange { sphinx, question, reply })
   reply

@@ -54,7 +54,7 @@ test "any run of questions goes as it was forecast" (
   var round = Round(chamber, truth)
   for (sphinx, question, whim) in steps {
     foreseen = outcomes(round.notebook, sphinx, question)
-    reply = round.ask(sphinx, question, whim) else break
+    reply = round.ask(sphinx, question, whim) else continue
     remaining = round.notebook.remaining
     expect foreseen.any(outcome => outcome.reply == reply and outcome.remaining == remaining)
     expect Set.of(remaining).size == remaining.size

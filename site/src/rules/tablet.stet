@@ -1,13 +1,20 @@
 // The tablet on which a question is built: a draft, and the spot where the next piece goes.
+import ./chambers { Chamber }
 import ./draft { Draft, Spot }
-import ./pieces { Piece }
+import ./pieces { Piece, is_in_draft, offers_all }
 
 // More than this can't be read on a screen. The longest question that a chamber needs has seven.
 pub const max_pieces = 16
 
-pub type Refusal = full | no_gap | no_such_spot
+pub type Refusal = full | no_gap | no_such_spot | struck_out
 
-pub data Tablet { draft: Draft = :gap, selected: Spot? = none }
+pub type Tablet { chamber: Chamber, pub readonly draft: Draft = :gap, pub selected: Spot? = none }
+  // No piece on the tablet is struck out in its chamber.
+  claim every piece: Piece {
+    if is_in_draft(piece, @draft) { piece.is_offered_in(@chamber) }
+  }
+
+pub fn Tablet.new(chamber: Chamber) -> Tablet { Tablet { chamber } }
 
 // The next piece goes where the player has pointed, or else in the first gap.
 pub fn Tablet.target(self) -> Spot? {
@@ -36,10 +43,11 @@ pub fn Tablet.remove(edit self, spot: [Int]) {
 
 pub fn Tablet.put(edit self, spot: [Int], replacement: Draft) {
   draft = @draft.replaced(spot, replacement) else fail Refusal.no_such_spot
+  if not offers_all(@chamber, draft) { fail Refusal.struck_out }
 
   // Gaps count too, so there's always room to fill them.
   if draft.spots().size > max_pieces { fail Refusal.full }
-  self = Tablet { draft }
+  self = Tablet { chamber: @chamber, draft }
 }
 
 pub fn Tablet.toggle_selection(edit self, take spot: Spot) {

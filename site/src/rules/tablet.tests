@@ -4,7 +4,7 @@ const door = Piece.door.blank()
 const meaning = Piece.meaning.blank()
 
 fn built(pieces: [Piece]) -> Tablet {
-  var tablet = Tablet {}
+  var tablet = Tablet(:gate)
   for piece in pieces { tablet.add(piece) }
   tablet
 }
@@ -66,7 +66,7 @@ test "a draft can be asked just when it has no gaps" (draft: Draft) {
 test "wrapping any spot, and then unwrapping it, loses nothing" (draft: Draft, piece: Piece) {
   if piece.is_fact() { return }
   for spot in draft.spots() {
-    var tablet = Tablet { draft }
+    var tablet = Tablet { chamber: :gate, draft }
     tablet.snap(piece, spot) catch :full { return }
     expect tablet.draft.at(spot + [0]) == draft.at(spot)
     tablet.remove(spot)
