@@ -55,7 +55,7 @@ The proofs are about calls that return, and about the rules rather than the page
 ## What's only tested
 
 - That every chamber can be won by proof, with its own coins and pieces. The worked answer is played against every deal and every whim.
-- Building a question from pieces, and its English wording.
+- Building a question from pieces, and its English wording. That includes the tablet's taking every question that fits and uses only the chamber's own pieces.
 - Which pieces each chamber lacks, that the page gives each chamber its own tablet, and that a struck-out piece doesn't lift.
 - That the forecast includes the reply that comes, and that no situation is counted twice.
 - All that the page shows and does, including the table, the forecast, the verdict, the dealing, dragging, Undo, the seals and the fit on a phone.

@@ -117,7 +117,7 @@ test "a struck-out piece neither wraps nor replaces a piece, and leaves nothing 
   expect tab.count(css(".block")) == 0 and tab.is_disabled("Undo")
 }
 
-test "a finger can't lift a struck-out piece" {
+test "a finger can't lift a struck-out piece, but can lift another afterward" {
   tab = open_phone()
   tab.tap("The Silence")
   (x, y) = place_in_tray(tab, "your answer is…")
@@ -127,6 +127,12 @@ test "a finger can't lift a struck-out piece" {
   tab.finger_move("Gap 1", 10.0, 10.0)
   tab.finger_up()
   expect tab.count(css(".block")) == 0
+
+  tab.finger_down("a door is safe", 10.0, 10.0)
+  wait(1s)
+  tab.finger_move("Gap 1", 10.0, 10.0)
+  tab.finger_up()
+  expect text_of(tab, ".reading") == "Is the Sun door safe?"
 }
 
 test "a piece that's struck out in one chamber can be dragged in another" {

@@ -1,5 +1,5 @@
 import ./draft { Draft }
-import ./pieces { Piece }
+import ./kinds { piece_of }
 import ./round { Round }
 import ./situation { Word }
 import ./tablet { max_pieces }
@@ -17,18 +17,6 @@ test "the worked answer proves every deal, whatever the whims" {
 
     expect agreed_door(round.notebook.remaining) == truth.safe
   }
-}
-
-table piece_of(draft: Draft?) -> Piece {
-  some(:fact(:is_safe(_)))       => :door
-  some(:fact(:has_nature(_, _))) => :nature
-  some(:fact(:means_yes(_)))     => :meaning
-  some(:fact(:you_answer(_)))    => :own_answer
-  some(:denial(_))               => :denial
-  some(:joined(:both, _, _))     => :both
-  some(:joined(:either, _, _))   => :either
-  some(:joined(:alike, _, _))    => :alike
-  else                           => :would_say
 }
 
 test "each worked answer can be built from its chamber's tray" {
