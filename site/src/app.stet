@@ -3,6 +3,7 @@ import widgets/tabs
 import widgets/toasts
 import widgets/tooltips
 import ./game
+import ./rules/round { Round }
 import ./views/briefing { Briefing }
 import ./views/builder { Builder }
 import ./views/corridor { Corridor }
@@ -11,6 +12,9 @@ import ./views/situations { Situations }
 import ./views/temple { Temple }
 import ./views/transcript { News, Transcript }
 import ./views/verdict { VerdictPanel }
+
+// The page never picks the true situation itself.
+claim never uses Round.new except [Round.deal]
 
 view Page() {
   <div class="page">

@@ -37,10 +37,7 @@ pub live question = if @takes_questions { @tablet.draft.question() } else { none
 pub live hints_read = @visit.hints_read
 pub live can_undo = @visit.history.can_undo()
 
-fn deal(place: Chamber) -> Visit {
-  situations = place.situations()
-  Visit { round: Round(place, situations[Random.below(situations.size)]), tablet: Tablet(place) }
-}
+fn deal(place: Chamber) -> Visit { Visit { round: Round.deal(place), tablet: Tablet(place) } }
 
 pub fn deal_again() { @visit = Visit { ..deal(@chamber), hints_read: @hints_read } }
 

@@ -1,5 +1,5 @@
 // The seven puzzles. Each gives the player some coins, and an inscription that's always true.
-import ./situation { Situation, all_situations }
+import ./situation { Situation, all_situations, are_all_different }
 
 pub table Chamber | numeral: Str | title: Str       | coins: Int {
   gate            | "I"          | "The Gate"       | 2
@@ -34,6 +34,7 @@ pub fn Chamber.admits(self, situation: Situation) -> Bool {
 
 pub fn Chamber.situations(self) -> List<Situation> {
   claim every situation: Situation { result.has(situation) == @admits(situation) }
+  claim are_all_different(result)
 
   all_situations().filter(situation => @admits(situation))
 }

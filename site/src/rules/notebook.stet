@@ -5,7 +5,7 @@ import ./chambers { Chamber }
 import ./draft { Draft }
 import ./pieces { has_struck_out_piece, offers_all }
 import ./question { Question }
-import ./situation { Situation, Sphinx }
+import ./situation { Situation, Sphinx, are_all_different }
 
 pub data Exchange { sphinx: Sphinx, question: Question, reply: Reply }
 
@@ -25,6 +25,8 @@ pub type Notebook {
     @remaining.has(situation)
       == (@chamber.admits(situation) and every exchange in @exchanges { exchange.fits(situation) })
   }
+  // None is counted twice.
+  claim are_all_different(@remaining)
   // Each answer has cost a coin, and a stumped sphinx has cost nothing.
   claim @coins == @chamber.coins - @exchanges.count(exchange => exchange.reply != :stumped)
   claim @coins >= 0

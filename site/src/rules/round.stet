@@ -32,6 +32,21 @@ pub fn Round.new(chamber: Chamber, truth: Situation) -> Round {
   Round { truth, notebook: Notebook(chamber), ending: none }
 }
 
+// Each situation that the inscription admits has just one place in the chamber's list, and the
+// draw is over the whole list. So they're all equally likely.
+pub fn Round.deal(chamber: Chamber) -> Round {
+  claim Random.below.calls.size == 1
+  claim any Random.below(count) returned place {
+    count == chamber.situations().size and chamber.situations().get(place) == result.truth
+  }
+
+  claim result.notebook.chamber == chamber and result.notebook.exchanges.is_empty()
+  claim result.ending is none
+
+  situations = chamber.situations()
+  Round(chamber, situations[Random.below(situations.size)])
+}
+
 pub fn Round.takes_questions(self) -> Bool { @ending is none and @notebook.coins > 0 }
 
 // `whim` is the word that the sphinx picks if both are open to her. Returns none if the round takes

@@ -42,9 +42,13 @@ pub proof fn one_sphinx_has_each_nature(situation: Situation, nature: Nature) {
   claim Sphinx.all.count(sphinx => situation.nature_of(sphinx) == nature) == 1
 }
 
+pub spec fn are_all_different(situations: [Situation]) -> Bool {
+  situations.all_distinct(situation => situation)
+}
+
 pub fn all_situations() -> List<Situation> {
   claim every situation: Situation { result.has(situation) }
-  claim result.size == 24
+  claim result.size == 24 and are_all_different(result)
 
   with_cast(:asha, :bast)
     + with_cast(:asha, :cleo)

@@ -1,0 +1,26 @@
+import test_tabs { BrowserTab, css, open_tab }
+import ./player { oasis_door, open_door, text_of }
+
+with test_tabs
+
+// The true situation, as the temple and the verdict give it once a door is open.
+fn revealed(tab: BrowserTab) -> Text {
+  "{text_of(tab, ".seat .tag, .glossary")} {oasis_door(tab).title}"
+}
+
+test "each of the Great Hall's 24 situations is dealt, and they all look the same at first" {
+  set_time_limit(120s)
+  tab = open_tab("/")
+  tab.click("The Great Hall")
+  first_look = tab.screen()
+  var dealt = Set<Text>()
+  for _ in 0..300 {
+    expect tab.screen() == first_look
+    open_door(tab, :sun)
+    dealt.add(revealed(tab))
+    if dealt.size == 24 { break }
+    tab.click("Play this chamber again")
+  }
+
+  expect dealt.size == 24
+}
