@@ -1,10 +1,39 @@
 import test_tabs { BrowserTab, css, open_tab }
 import ./player { add, oasis_door, open_door, text_of }
+import ./rules/chambers { Chamber }
 
 with test_tabs
 
 fn rows(tab: BrowserTab) -> List<Text> {
   tab.texts(css(".situations tbody td")).chunks(6).map(cells => cells.join(" "))
+}
+
+// Reads an inscription's English, and says whether it's true of a row's cells.
+fn is_true_of(words: Str, cells: [Str]) -> Bool {
+  if words.strip_prefix("If ") is some(rest) and rest.cut_text(", ") is (condition, some(then)) {
+    return not is_true_of(condition, cells) or is_true_of(then, cells)
+  }
+
+  match words.replace("the ", "").replace(".", "").words().list() {
+    ["Here,", "nothing", "is", "given"] => true
+    [door, "door", "is", "safe"] => cells[4] == door
+    ["Asha", "is", nature] => cells[0].lower_ascii() == nature
+    ["Bast", "is", nature] => cells[1].lower_ascii() == nature
+    ["Cleo", "is", nature] => cells[2].lower_ascii() == nature
+    else => panic("can't read “{words}”")
+  }
+}
+
+test "the table starts with just the situations that the inscription's words allow" {
+  tab = open_tab("/")
+  tab.click("The Great Hall")
+  everything = rows(tab)
+  expect Set<Text>.of(everything).size == 24
+  for chamber in Chamber.all {
+    tab.click(chamber.title)
+    words = text_of(tab, ".inscription q")
+    expect rows(tab) == everything.filter(row => is_true_of(words, row.words().list()))
+  }
 }
 
 test "each row has what the sphinx would say there" {
