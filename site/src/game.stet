@@ -26,6 +26,9 @@ var visit = deal(seals.unsealed.first() else :gate)
 // The chambers that the player has left in the middle of a round.
 var unfinished = Map<Chamber, Visit>()
 
+// A tablet goes by its own chamber's pieces, so it mustn't be carried to another, even by Undo.
+tested claim @visit.tablet.chamber == @visit.round.notebook.chamber
+
 pub live notebook = @visit.round.notebook
 pub live chamber = @notebook.chamber
 pub live ending = @visit.round.ending

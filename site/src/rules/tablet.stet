@@ -1,18 +1,25 @@
 // The tablet on which a question is built: a draft, and the spot where the next piece goes.
 import ./chambers { Chamber }
-import ./draft { Draft, Spot }
-import ./pieces { Piece, is_in_draft, offers_all }
+import ./draft { Draft, Spot, piece_count }
+import ./pieces { Piece, has_struck_out_piece, is_in_draft, offers_all }
+import ./question { Question }
 
 // More than this can't be read on a screen. The longest question that a chamber needs has seven.
 pub const max_pieces = 16
 
 pub type Refusal = full | no_gap | no_such_spot | struck_out
 
-pub type Tablet { chamber: Chamber, pub readonly draft: Draft = :gap, pub selected: Spot? = none }
+pub type Tablet {
+  pub readonly chamber: Chamber,
+  pub readonly draft: Draft = :gap,
+  pub selected: Spot? = none,
+}
   // No piece on the tablet is struck out in its chamber.
   claim every piece: Piece {
     if is_in_draft(piece, @draft) { piece.is_offered_in(@chamber) }
   }
+  claim piece_count(@draft) <= 16
+  claim every method { @chamber == old @chamber }
 
 pub fn Tablet.new(chamber: Chamber) -> Tablet { Tablet { chamber } }
 
@@ -24,6 +31,8 @@ pub fn Tablet.target(self) -> Spot? {
 // Adds a piece at the target. Without one, a joining piece goes round the whole question. A fact
 // may replace a lone fact, but it's refused if it would wipe out more than that.
 pub fn Tablet.add(edit self, piece: Piece) {
+  claim if fails { identical(self, old self) }
+
   target = @target()
   if target is none and piece.is_fact() and @draft is not :fact(_) { fail Refusal.no_gap }
   @snap(piece, target else [])
@@ -31,6 +40,8 @@ pub fn Tablet.add(edit self, piece: Piece) {
 
 // A fact takes the place of what's at the spot, and a joining piece goes round it.
 pub fn Tablet.snap(edit self, piece: Piece, spot: [Int]) {
+  claim if fails { identical(self, old self) }
+
   there = @draft.at(spot) else fail Refusal.no_such_spot
   @put(spot, piece.blank().with_part(0, there))
 }
@@ -42,6 +53,14 @@ pub fn Tablet.remove(edit self, spot: [Int]) {
 }
 
 pub fn Tablet.put(edit self, spot: [Int], replacement: Draft) {
+  claim match (old @draft).replaced(spot, replacement) {
+    some(wanted) => succeeds == (piece_count(wanted) <= 16 and offers_all(old @chamber, wanted))
+      and if succeeds { @draft == wanted }
+    none => fails
+  }
+
+  claim if fails { identical(self, old self) }
+
   draft = @draft.replaced(spot, replacement) else fail Refusal.no_such_spot
   if not offers_all(@chamber, draft) { fail Refusal.struck_out }
 
@@ -52,4 +71,18 @@ pub fn Tablet.put(edit self, spot: [Int], replacement: Draft) {
 
 pub fn Tablet.toggle_selection(edit self, take spot: Spot) {
   @selected = if @selected == spot { none } else { spot }
+}
+
+// Whatever is on the tablet, it takes any question that fits and has only its chamber's pieces, and
+// gives the same question back to be asked.
+pub fn any_fair_question_is_taken(take tablet: Tablet, question: Question) -> Question? {
+  claim if piece_count(Draft.of(question)) <= 16
+      and not has_struck_out_piece(question, old tablet.chamber) {
+    result == question
+  } else {
+    result is none
+  }
+
+  tablet.put([], Draft.of(question)) catch _ { return none }
+  tablet.draft.question()
 }
