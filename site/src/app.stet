@@ -3,6 +3,7 @@ import widgets/tabs
 import widgets/toasts
 import widgets/tooltips
 import ./game
+import ./seals
 import ./rules/round { Round }
 import ./views/briefing { Briefing }
 import ./views/builder { Builder }
@@ -15,6 +16,9 @@ import ./views/verdict { VerdictPanel }
 
 // The page never picks the true situation itself.
 claim never uses Round.new except [Round.deal]
+
+// Only a proof earns a seal. `award` takes nothing less, and nothing else is ever saved.
+claim never uses Storage.set except [seals.award]
 
 view Page() {
   <div class="page">

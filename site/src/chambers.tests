@@ -80,6 +80,27 @@ test "luck earns no seal" {
   expect tab.count(css(".sealed")) == 0 and not tab.is_visible("On to The Mirrors")
 }
 
+test "opening the door that was proved unsafe earns no seal" {
+  tab = open_tab("/")
+  add(tab, [:would_say, :door])
+  tab.click("Ask Asha")
+  open_door(tab, if text_of(tab, ".bubble") == "KA" { :moon } else { :sun })
+  expect text_of(tab, ".sealed, .verdict h2") == "Crocodiles"
+  expect tab.stored(:local, "seals") is none
+}
+
+test "playing a sealed chamber again neither loses its seal nor adds one" {
+  tab = open_tab("/")
+  tab.click("The Mirrors")
+  prove_through_asha(tab)
+  tab.click("Play this chamber again")
+  prove_through_asha(tab)
+  tab.click("Play this chamber again")
+  open_door(tab, :sun)
+  expect text_of(tab, ".sealed") == "II"
+  expect tab.stored(:local, "seals") == `{"chambers":["mirrors"]}`
+}
+
 test "seals from two tabs add up" {
   (first, second) = (open_tab("/"), open_tab("/"))
   second.click("The Mirrors")

@@ -81,7 +81,7 @@ pub action open_door(door: Door) {
   }
 
   @visit.round.name_door(door)
-  if @ending?.verdict == :proved { seals.award(@chamber) }
+  if @visit.round.ending?.verdict == :proved { seals.award(@visit.round) }
 }
 
 pub fn add_piece(piece: Piece) { change_tablet(it => it.add(piece)) }

@@ -2,6 +2,7 @@
 import json { Json }
 import storage
 import ./rules/chambers { Chamber }
+import ./rules/round { Round }
 
 data Seals { chambers: List<Chamber> = [] }
 
@@ -11,6 +12,9 @@ live saved = storage.slot("seals", Seals {})
 
 pub live unsealed = Chamber.all.filter(chamber => not @saved.value.chambers.has(chamber))
 
-pub fn award(chamber: Chamber) {
-  @saved.change(it => if not it.chambers.has(chamber) { it.chambers.push(chamber) })
+// The chamber comes from the round, so a proof in one can't seal another.
+pub fn award(round: Round) {
+  proved require round.ending?.verdict == :proved
+
+  @saved.change(it => round.add_seal(edit it.chambers))
 }
