@@ -1,6 +1,8 @@
 // Hints, and a worked answer for each chamber. Advice goes by the notebook alone, so it can't
 // cheat.
 import ./chambers { Chamber }
+import ./draft { Draft, piece_count }
+import ./pieces { has_struck_out_piece }
 import ./forecast { outcomes }
 import ./notebook { Exchange, Notebook }
 import ./question { Question }
@@ -68,6 +70,10 @@ fn nested(sphinx: Sphinx, question: Question) -> Move {
 }
 
 fn repertoire(chamber: Chamber) -> List<Move> {
+  claim every move in result {
+    piece_count(Draft.of(move.question)) <= 16 and not has_struck_out_piece(move.question, chamber)
+  }
+
   match chamber {
     :gate => [
       Move { sphinx: :asha, question: :fact(:has_nature(:you, :truthful)) },
@@ -88,14 +94,26 @@ pub fn next_move(notebook: Notebook) -> Move? {
 }
 
 // A move that leads to a proof within this many questions, whatever the replies.
-fn sure_move(notebook: Notebook, questions: Int) -> Move? {
-  if questions == 0 or notebook.coins == 0 { return none }
+pub fn sure_move(notebook: Notebook, questions: Int) -> Move? {
+  claim if result is some(move) {
+    questions != 0
+      and notebook.coins > 0
+      and repertoire(notebook.chamber).has(move)
+      and is_sure(move, notebook, questions)
+  }
 
-  repertoire(notebook.chamber).first_where(move => {
-    outcomes(notebook, move.sphinx, move.question).all(outcome => {
-      var after = copy notebook
-      after.record(Exchange { sphinx: move.sphinx, question: move.question, reply: outcome.reply })
-      agreed_door(after.remaining) is not none or sure_move(after, questions - 1) is not none
+  if questions == 0 or notebook.coins == 0 { return none }
+  repertoire(notebook.chamber).first_where(move => is_sure(move, notebook, questions))
+}
+
+fn is_sure(move: Move, notebook: Notebook, questions: Int) -> Bool {
+  outcomes(notebook, move.sphinx, move.question).all(outcome => {
+    after = notebook.after(Exchange {
+      sphinx: move.sphinx,
+      question: copy move.question,
+      reply: outcome.reply,
     })
+
+    agreed_door(after.remaining) is not none or sure_move(after, questions - 1) is not none
   })
 }

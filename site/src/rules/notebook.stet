@@ -34,6 +34,8 @@ pub type Notebook {
   claim every exchange in @exchanges { not has_struck_out_piece(exchange.question, @chamber) }
 
 pub fn Notebook.new(chamber: Chamber) -> Notebook {
+  claim result.chamber == chamber and result.exchanges.is_empty()
+
   Notebook { chamber, exchanges: [], remaining: chamber.situations(), coins: chamber.coins }
 }
 
@@ -49,6 +51,15 @@ pub fn Notebook.record(edit self, take exchange: Exchange) {
   @remaining = @remaining_after(exchange)
   if exchange.reply != :stumped { @coins -= 1 }
   @exchanges.push(exchange)
+}
+
+// The notebook as it would be after an exchange.
+pub fn Notebook.after(self, exchange: Exchange) -> Notebook {
+  require @coins > 0 and offers_all(@chamber, Draft.of(exchange.question))
+
+  var after = copy self
+  after.record(copy exchange)
+  after
 }
 
 // The number of the question that ruled a situation out, counting from 1.

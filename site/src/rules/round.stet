@@ -40,8 +40,7 @@ pub fn Round.deal(chamber: Chamber) -> Round {
     count == chamber.situations().size and chamber.situations().get(place) == result.truth
   }
 
-  claim result.notebook.chamber == chamber and result.notebook.exchanges.is_empty()
-  claim result.ending is none
+  claim identical(result.notebook, Notebook(chamber)) and result.ending is none
 
   situations = chamber.situations()
   Round(chamber, situations[Random.below(situations.size)])
@@ -69,6 +68,10 @@ pub fn Round.ask(edit self, sphinx: Sphinx, question: Question, whim: Word) -> R
 
   claim if result is some(reply) {
     @notebook.exchanges == old @notebook.exchanges + [Exchange { sphinx, question, reply }]
+  }
+
+  claim if result is some(reply) {
+    identical(@notebook, (old @notebook).after(Exchange { sphinx, question, reply }))
   }
 
   if not @takes_questions() or not offers_all(@notebook.chamber, Draft.of(question)) { return none }
