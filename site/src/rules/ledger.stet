@@ -1,6 +1,7 @@
 // The rows of the table of situations.
 import fields
 import ./answers { choice_of }
+import ./logic { is_consistent }
 import ./notebook { Notebook }
 import ./question { Question }
 import ./situation { Nature, Situation, Sphinx }
@@ -25,6 +26,17 @@ pub fn rows(notebook: Notebook, sphinx: Sphinx, question: Question?) -> List<Row
     any row in result { row.situation == situation }
   }
 
+  // Each situation that the inscription admits has one row, and no other has any.
+  claim every situation: Situation {
+    result.any(row => row.situation == situation) == notebook.chamber.admits(situation)
+  }
+
+  claim result.all_distinct(row => row.situation)
+  claim every row in result {
+    [row.asha, row.bast, row.cleo] == Sphinx.all.map(her => row.situation.nature_of(her))
+      and row.note == note_on(row.situation, notebook, sphinx, question)
+  }
+
   ruled_out =
     notebook.chamber.situations().filter(situation => not notebook.remaining.has(situation))
   (notebook.remaining + ruled_out).map(situation => Row {
@@ -38,6 +50,24 @@ pub fn rows(notebook: Notebook, sphinx: Sphinx, question: Question?) -> List<Row
 }
 
 fn note_on(situation: Situation, notebook: Notebook, sphinx: Sphinx, question: Question?) -> Text {
+  claim if notebook.ruled_out_by(situation) is some(number) { result == "out at Q{number}" }
+  claim if notebook.remaining.has(situation) {
+    result
+      == if question is some(asked) {
+        match (
+          is_consistent(situation, sphinx, asked, :ka),
+          is_consistent(situation, sphinx, asked, :zu),
+        ) {
+          (true, true) => "KA or ZU"
+          (true, false) => "KA"
+          (false, true) => "ZU"
+          (false, false) => "stumped"
+        }
+      } else {
+        ""
+      }
+  }
+
   if notebook.ruled_out_by(situation) is some(number) { return "out at Q{number}" }
   asked = question else return ""
   match choice_of(situation, sphinx, asked) {

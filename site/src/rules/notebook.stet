@@ -64,5 +64,12 @@ pub fn Notebook.after(self, exchange: Exchange) -> Notebook {
 
 // The number of the question that ruled a situation out, counting from 1.
 pub fn Notebook.ruled_out_by(self, situation: Situation) -> Int? {
+  claim match result {
+    none => every exchange in @exchanges { exchange.fits(situation) }
+    some(number) => 1 <= number <= @exchanges.size
+      and not @exchanges[number - 1].fits(situation)
+      and every earlier in 0..number - 1 { @exchanges[earlier].fits(situation) }
+  }
+
   1 + try @exchanges.find_where(exchange => not exchange.fits(situation))
 }
