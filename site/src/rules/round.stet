@@ -66,6 +66,10 @@ pub fn Round.ask(edit self, sphinx: Sphinx, question: Question, whim: Word) -> R
       and every word: Word { not is_consistent(@truth, sphinx, question, word) }
   }
 
+  claim if result is some(reply) and is_consistent(@truth, sphinx, question, whim) {
+    reply == :says(whim)
+  }
+
   claim if result is some(reply) {
     @notebook.exchanges == old @notebook.exchanges + [Exchange { sphinx, question, reply }]
   }

@@ -28,6 +28,8 @@ pub fn Word.other(self) -> Word {
 }
 
 pub fn Door.other(self) -> Door {
+  claim result != self
+
   if self == :sun { :moon } else { :sun }
 }
 
