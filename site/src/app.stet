@@ -14,8 +14,9 @@ import ./views/temple { Temple }
 import ./views/transcript { News, Transcript }
 import ./views/verdict { VerdictPanel }
 
-// The page never picks the true situation itself.
+// The page never picks the true situation or a whim itself.
 claim never uses Round.new except [Round.deal]
+claim never uses Round.ask except [Round.toss_and_ask]
 
 // Only a proof earns a seal. `award` takes nothing less, and nothing else is ever saved.
 claim never uses Storage.set except [seals.award]

@@ -9,7 +9,7 @@ import ./rules/draft { Draft, Spot }
 import ./rules/pieces { Piece }
 import ./rules/question { Question }
 import ./rules/round { Round }
-import ./rules/situation { Door, Sphinx, Word, agreed_door }
+import ./rules/situation { Door, Sphinx, agreed_door }
 import ./rules/tablet { Refusal, Tablet }
 
 // A round, with all that the player has set up around it.
@@ -59,8 +59,7 @@ pub fn turn_to(sphinx: Sphinx) { @visit.addressed = sphinx }
 // Asking clears the tablet, so a double click can't spend two coins.
 pub fn ask() {
   asked = @question else return
-  whim = Word.all[Random.below(Word.all.size)]
-  if @visit.round.ask(@addressed, asked, whim) is none { return }
+  if @visit.round.toss_and_ask(@addressed, asked) is none { return }
   put([], :gap)
   Window.focus("temple")
   Window.scroll_into_view("temple")

@@ -84,6 +84,20 @@ pub fn Round.ask(edit self, sphinx: Sphinx, question: Question, whim: Word) -> R
   reply
 }
 
+// Asks with a whim that's a fresh toss of a fair coin, so the player can't count on it.
+pub fn Round.toss_and_ask(edit self, sphinx: Sphinx, question: Question) -> Reply? {
+  claim Random.below.calls.size == 1 and Round.ask.calls.size == 1
+  claim before Round.ask(_, asked, heard, whim) {
+    asked == sphinx
+      and heard == question
+      and last Random.below(sides) returned side
+      and sides == 2
+      and (whim == :ka) == (side == 0)
+  }
+
+  @ask(sphinx, question, Word.all[Random.below(Word.all.size)])
+}
+
 // Only the first door that's named counts.
 pub fn Round.name_door(edit self, door: Door) {
   claim if old @ending is none { @ending?.door == door } else { @ending == old @ending }
