@@ -1,5 +1,5 @@
 import test_tabs { css, open_tab }
-import ./player { add, pick, text_of }
+import ./player { add, field_of, pick, text_of }
 import ./rules/pieces { Piece }
 
 with test_tabs
@@ -18,6 +18,42 @@ test "pieces snap together, and the question is read back once it has no gaps" {
   pick(tab, "1.1.2", "Nature", "the liar")
   expect text_of(tab, ".reading")
     == "If I asked Bast “Is it true that the Moon door is safe or Cleo is the liar?”, would she say ZU?"
+}
+
+test "each piece shows its own link and choices, and changing one field leaves the others" {
+  tab = open_tab("/")
+  add(tab, [:would_say, :alike, :either, :nature, :meaning, :both, :own_answer, :door])
+  pick(tab, "1", "Word", "ZU")
+  pick(tab, "1", "Who", "Cleo")
+  pick(tab, "1.1.1.1", "Nature", "whimsical")
+  pick(tab, "1.1.1.1", "Who", "Bast")
+  pick(tab, "1.1.1.2", "Word", "ZU")
+  pick(tab, "1.1.2.1", "Word", "ZU")
+  pick(tab, "1.1.2.2", "Door", "Moon")
+
+  // Undo draws the pieces anew, so the fields show what the tablet holds and not what was picked.
+  tab.click("Clear")
+  tab.click("Undo")
+  expect text_of(tab, ".reading")
+    == "If I asked Cleo “Is it true that (Bast is whimsical or ZU means yes) exactly when (your answer to this is ZU and the Moon door is safe)?”, would she say ZU?"
+  expect text_of(tab, ".tablet strong") == "or | exactly when | and"
+  shown = [
+    ("1", "Who"),
+    ("1", "Word"),
+    ("1.1.1.1", "Who"),
+    ("1.1.1.1", "Nature"),
+    ("1.1.1.2", "Word"),
+    ("1.1.2.1", "Word"),
+    ("1.1.2.2", "Door"),
+  ].map(((spot, name)) => tab.value(field_of(spot, name)))
+  expect shown == ["cleo", "zu", "bast", "whimsical", "zu", "zu", "moon"]
+}
+
+test "a piece that changes nothing leaves nothing more to undo" {
+  tab = open_tab("/")
+  add(tab, [:door, :door])
+  tab.click("Undo")
+  expect tab.count(css(".block")) == 0 and tab.is_disabled("Undo")
 }
 
 test "a selected gap is filled first, and a selected piece is wrapped" {

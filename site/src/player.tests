@@ -21,8 +21,12 @@ pub fn add(tab: BrowserTab, chosen: [Piece]) {
   for piece in chosen { tab.press_in(piece.label, "enter") }
 }
 
-// Picks an option in one of the fields of the piece at a spot, such as "1.2".
-pub fn pick(tab: BrowserTab, spot: Str, field: Str, option: Str) {
+// One of the fields of the piece at a spot, such as "1.2".
+pub fn field_of(spot: Str, field: Str) -> Text {
   (words, select) = ("[data-spot='{spot}'] > .words", "select[aria-label={field}]")
-  tab.type(css("{words} > {select}, {words} > span > {select}"), option)
+  css("{words} > {select}, {words} > span > {select}")
+}
+
+pub fn pick(tab: BrowserTab, spot: Str, field: Str, option: Str) {
+  tab.type(field_of(spot, field), option)
 }

@@ -43,6 +43,12 @@ test "taking out a joining piece keeps the first thing that it held" {
   expect tablet.remove([1]) fails Refusal.no_such_spot
 }
 
+test "taking out a link with both sides filled keeps the left one" {
+  var tablet = built([:door, :both, :meaning])
+  tablet.remove([])
+  expect tablet.draft == door
+}
+
 test "the seventeenth piece doesn't fit" {
   var tablet = built([Piece.door] + List.filled(15, Piece.denial))
   expect tablet.add(:denial) fails Refusal.full
