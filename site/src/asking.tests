@@ -63,6 +63,26 @@ test "a paradox stumps the sphinx, and she returns the coin" {
   expect text_of(tab, ".purse") == "2 coins left"
   open_door(tab, :sun)
   expect text_of(tab, ".glossary") == "ZU meant yes, and KA meant no."
+  expect text_of(tab, ".answered")
+    == "Asha is stumped, and returns your coin. She had no consistent answer."
+}
+
+test "each reply stays with its own sphinx and question" {
+  tab = open_tab("/")
+  tab.click("The Great Hall")
+  add(tab, [:door])
+  tab.click("Ask Asha")
+  first = text_of(tab, ".tone-asha .bubble")
+  tab.click("Turn to Cleo")
+  expect tab.count(css(".bubble")) == 1 and text_of(tab, ".tone-asha .bubble") == first
+
+  add(tab, [:meaning])
+  tab.click("Ask Cleo")
+  second = text_of(tab, ".tone-cleo .bubble")
+  expect text_of(tab, ".ordinal, .asked, .answered")
+    == "Q1 | Is the Sun door safe? | Asha says {first}. | Q2 | Does KA mean yes? | Cleo says {second}."
+  tab.click("Reuse question 2")
+  expect text_of(tab, ".reading") == "Does KA mean yes?"
 }
 
 test "hindsight tells a lie from a whim" {
@@ -103,6 +123,15 @@ test "a proved door opens at once, even with a coin to spare" {
   safe: Door = if text_of(tab, ".bubble") == "KA" { :sun } else { :moon }
   tab.click("Open the {safe.title} door")
   expect text_of(tab, ".purse, .verdict h2") == "1 coin left | Safe, and proved"
+}
+
+test "a guess opens at once when the coins are gone" {
+  tab = open_tab("/")
+  tab.click("The Mirrors")
+  add(tab, [:door])
+  tab.click("Ask Asha")
+  tab.click("Open the Sun door")
+  expect text_of(tab, ".explanation").starts_with("That was a guess")
 }
 
 test "the whimsical sphinx uses both words" {

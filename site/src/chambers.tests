@@ -59,6 +59,21 @@ test "a round that's left half done is there on coming back" {
     == "1 coin left | Is the Sun door safe? | Are you truthful?"
 }
 
+test "a round whose door has been opened can't be come back to" {
+  tab = open_tab("/")
+  add(tab, [:nature])
+  tab.click("Ask Asha")
+  tab.click("The Mirrors")
+  tab.click("The Gate")
+  open_door(tab, :sun)
+  tab.click("The Gate")
+  expect tab.count(css(".verdict")) == 1
+
+  tab.click("The Mirrors")
+  tab.click("The Gate")
+  expect text_of(tab, ".purse, .asked, .verdict") == "2 coins left"
+}
+
 test "a proof earns a seal, which outlasts a reload" {
   tab = open_tab("/")
   prove_through_asha(tab)
@@ -87,6 +102,7 @@ test "opening the door that was proved unsafe earns no seal" {
   open_door(tab, if text_of(tab, ".bubble") == "KA" { :moon } else { :sun })
   expect text_of(tab, ".sealed, .verdict h2") == "Crocodiles"
   expect tab.stored(:local, "seals") is none
+  expect text_of(tab, ".verdict button") == "Play this chamber again"
 }
 
 test "playing a sealed chamber again neither loses its seal nor adds one" {
@@ -108,6 +124,14 @@ test "seals from two tabs add up" {
   prove_through_asha(first)
   expect text_of(first, ".sealed") == "I | II" and text_of(second, ".sealed") == "I | II"
   expect first.is_visible("On to The Quarry")
+}
+
+test "a chamber that was skipped still has to be proved" {
+  tab = open_tab("/")
+  tab.store(:local, "seals", `{"chambers":["quarry","hall","treasury","silence","serpent"]}`)
+  tab.click("The Mirrors")
+  prove_through_asha(tab)
+  expect text_of(tab, ".finale, .verdict button") == "Play this chamber again | On to The Gate"
 }
 
 test "the seventh seal ends the journey" {

@@ -78,6 +78,14 @@ test "replies strike rows out, and the true one is marked only at the end" {
     == ["{natures} {yes} {oasis_door(tab).title} the truth"]
 }
 
+test "once a door is open, the table forgets the question that wasn't asked" {
+  tab = open_tab("/")
+  add(tab, [:door])
+  open_door(tab, :sun)
+  expect text_of(tab, ".situations th:last-child") == "Status"
+  expect rows(tab).count(row => row.ends_with("possible")) == 7
+}
+
 test "the table can be sorted by the safe door" {
   tab = open_tab("/")
   tab.click("Safe")
@@ -104,6 +112,8 @@ test "the forecast shows what each reply would leave" {
   add(tab, [:door])
   expect forecast(tab)
     == [("If she says KA | 2 ruled out", 4, 2), ("If she says ZU | Moon is proved", 0, 2)]
+  expect text_of(tab, ".decisive .lesson") == "Moon is proved"
+  expect tab.attribute(css(".decisive .marks"), "aria-label") == "Sun safe in 0, Moon safe in 2"
 
   // She's now stumped where the Sun door is safe and KA means no.
   tab.click("Select piece 1.1")
