@@ -1,5 +1,5 @@
 import test_tabs { BrowserTab, css, open_tab }
-import ./player { oasis_door, open_door, text_of }
+import ./player { add, oasis_door, open_door, text_of }
 
 with test_tabs
 
@@ -23,4 +23,22 @@ test "each of the Great Hall's 24 situations is dealt, and they all look the sam
   }
 
   expect dealt.size == 24
+}
+
+test "the page shows the same for every deal that gives the same reply" {
+  set_time_limit(120s)
+  tab = open_tab("/")
+  var looks = Map<Text, Text>(), dealt = Set<Text>()
+  for _ in 0..100 {
+    add(tab, [:door])
+    tab.click("Ask Asha")
+    look = tab.screen()
+    expect looks.get_or_insert(text_of(tab, ".bubble"), look) == look
+    open_door(tab, :sun)
+    dealt.add(revealed(tab))
+    if dealt.size == 8 { break }
+    tab.click("Play this chamber again")
+  }
+
+  expect dealt.size == 8 and looks.size == 2
 }
