@@ -3,14 +3,20 @@
 import ./answers { Reply, choice_of }
 import ./chambers { Chamber }
 import ./draft { Draft }
+import ./logic { is_consistent }
 import ./pieces { has_struck_out_piece, offers_all }
 import ./question { Question }
-import ./situation { Situation, Sphinx, are_all_different }
+import ./situation { Situation, Sphinx, Word, are_all_different }
 
 pub data Exchange { sphinx: Sphinx, question: Question, reply: Reply }
 
 // Whether the sphinx could have given this reply in a situation.
 pub fn Exchange.fits(self, situation: Situation) -> Bool {
+  claim result == match @reply {
+    :says(word) => is_consistent(situation, @sphinx, @question, word)
+    :stumped => every word: Word { not is_consistent(situation, @sphinx, @question, word) }
+  }
+
   choice_of(situation, @sphinx, @question).allows(@reply)
 }
 
