@@ -19,6 +19,9 @@ It's written in Stet, whose pages are experimental, and it has been tried only i
 - Each question is evaluated in every remaining situation, and the true one is never discarded.
 - A question with no consistent answer stumps the sphinx, and is refunded.
 - A win is proved only when all the remaining situations share the same safe door.
+- Only a proof earns a seal, and every chamber can be won by one.
+- A deal can be any situation that the inscription's words allow, and they're all equally likely.
+- The forecast never promises what the reply doesn't give.
 - A piece that's struck out in a chamber doesn't lift when it's dragged, and trying changes nothing. It can't get into a question in any other way, so no sphinx there ever hears it.
 - Any question that fits on the tablet and uses only the chamber's own pieces can be asked, while there's a coin left and no door is open.
 
@@ -43,30 +46,68 @@ SPEC.md leaves these open, and this is how they were decided.
 
 These hold for every question, however deeply it's nested. What a question means is defined in [logic.stet](site/src/rules/logic.stet).
 
-- A sphinx gives only a consistent answer, and is stumped exactly when there's none.
-- A situation remains exactly if it fits the chamber's inscription and every reply so far, and the true one always remains.
-- An answer costs one coin, and a stumped sphinx costs none. A question is refused only when the coins are gone, a door has been opened, or it has a piece that's struck out in the chamber.
-- No sphinx hears a question with a piece that's struck out in her chamber, and no tablet holds a piece that's struck out in the chamber that it was made for.
-- Only the first door that's opened counts. It loses exactly if it's the unsafe one, and is called proved exactly if it's safe in every remaining situation.
-- As a check on the definition itself: to a question that doesn't mention anyone's answer, the truthful sphinx tells the truth and the liar lies. Putting it inside “If I asked you…, would you say KA?” gets KA from either of them exactly when it's true.
+**The deal**
 
-The proofs are about calls that return, and about the rules rather than the page.
+- Every situation that a chamber's inscription admits is equally likely to be dealt, and no other can be. The page has no other way to start a round.
+- An inscription admits just what its words say. The words stand beside their meaning in [chambers.stet](site/src/rules/chambers.stet). None gives away the safe door, or the word for yes.
+
+**Asking**
+
+- A sphinx gives only a consistent answer, and is stumped exactly when there's none. If both words are open to her, a fresh toss of a fair coin decides.
+- A situation remains exactly if it fits the chamber's inscription and every reply so far. The true one always remains, and none is counted twice.
+- An answer costs one coin, and a stumped sphinx costs none. A question is refused only when the coins are gone, a door has been opened, or it has a piece that's struck out in the chamber.
+- No sphinx hears a question with a piece that's struck out in her chamber.
+
+**The tablet**
+
+- It never holds more than 16 pieces and gaps, or a piece that's struck out in the chamber that it was made for.
+- It takes any other question that's laid on it whole, and gives that same question back to be asked. Building one a piece at a time is only tested.
+
+**The table and the forecast**
+
+- The table has one row for each situation that the inscription admits. A row is called possible exactly if its situation remains. Its note is what she could say there, or else the first question that ruled it out.
+- The forecast has one card for each reply that's possible, and for no other. The reply that comes leaves just the situations on its card.
+- That card says “Sun is proved” exactly if opening the Sun door would then be a proof, and the same goes for the Moon. Otherwise it counts the situations that the reply rules out.
+
+**Winning**
+
+- Only the first door that's opened counts. It loses exactly if it's the unsafe one, and is called proved exactly if it's safe in every remaining situation.
+- Every chamber can be won by proof, with its own coins and pieces. Each has a worked answer at the start. Wherever one is offered, it ends in a proof within two questions, whatever the deal, the whims and the questions that came before.
+- The page saves a seal only for a round that ended in a proof. Adding a round's seal to a list adds its own chamber, and no other gains or loses one. That the page saves that list is only tested.
+
+**The definition itself** is checked in other words, in [fairness.stet](site/src/rules/fairness.stet).
+
+- To a question that doesn't mention anyone's answer, the truthful sphinx tells the truth and the liar lies. Putting it inside “If I asked you…, would you say KA?” gets KA from either of them exactly when it's true.
+- “Is your answer no?” stumps the truthful sphinx, and “Is your answer yes?” stumps the liar.
+- “She would say KA” is true if that's her only consistent word, false if it isn't consistent, and can't be told if she has a choice. A link is settled exactly if it comes out the same however the picks in its parts fall.
+
+### Where the proofs stop
+
+- They're about calls that return, so they don't rule out a panic.
+- They're about values, and not about what's drawn. Of the page's handlers they say only that rounds and whims come from the fair draws, and that seals come from proofs. That rests on Stet's experimental model of a page.
+- They take Stet's random numbers to be fair.
+- That each chamber starts with a worked answer is worked out by the build, for all seven.
+- The limit of 16 pieces is the tablet's. A round would hear a longer question, but the page asks only what's on the tablet.
 
 ## What's only tested
 
-- That every chamber can be won by proof, with its own coins and pieces. The worked answer is played against every deal and every whim.
-- Building a question from pieces, and its English wording. That includes the tablet's taking every question that fits and uses only the chamber's own pieces.
-- Which pieces each chamber lacks, that the page gives each chamber its own tablet, and that a struck-out piece doesn't lift.
-- That the forecast includes the reply that comes, and that no situation is counted twice.
-- All that the page shows and does, including the table, the forecast, the verdict, the dealing, dragging, Undo, the seals and the fit on a phone.
+- Building a question a piece at a time, so that any question that fits can be built from the chamber's own pieces.
+- A question's English. A separate reader turns it back into the same question, for generated questions.
+- Which pieces each chamber lacks, how many coins it gives, and that a struck-out piece doesn't lift.
+- That the page gives each chamber its own tablet, which is checked after every event of every page test.
+- That a worked answer is still offered after another question, if enough coins are left.
+- That the page's text gives away nothing of the deal but the replies, until a door is opened.
+- All else that the page shows and does, including how it draws the table, the forecast and the verdict, dragging, Undo, changing chamber, keeping the seals and the fit on a phone. One test reads each inscription's English off the page, and compares it with the table's rows.
 
-That the English of the inscriptions and hints matches the code has only been checked by reading.
+Two conditions are checked at run time wherever they aren't proved, and would panic: a round's true situation fits its inscription, and a notebook records only a question that could be asked.
+
+That the English of the hints and of the Rules dialog matches the code has only been checked by reading.
 
 ## The code
 
 | In site/src | |
 |-|-|
-| rules/ | The rules and their claims, with no vars or views. Start with logic.stet and round.stet |
+| rules/ | The rules and their claims, with no vars or views. Start with logic.stet and round.stet. fairness.stet and walkthrough.stet are there only for their claims |
 | game.stet, hand.stet, seals.stet | The state of play, the piece that's being dragged, and what's saved |
 | views/, art/ | The panels and the drawings, each beside its style sheet |
 | *.tests | The page's tests, whose shared steps are in player.tests |
