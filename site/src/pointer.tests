@@ -214,3 +214,15 @@ test "in every chamber, a piece can be dragged just if it isn't struck out" {
     expect tab.count(css(".block")) == 0 and tab.is_disabled("Undo")
   }
 }
+
+test "a piece doesn't lift if the last coin was spent between the press and the move" {
+  tab = open_wide()
+  tab.click("The Mirrors")
+  tab.click("a door is safe")
+  tab.point_at("not", 10.0, 10.0)
+  tab.pointer_down()
+  tab.press_in("Ask Asha", "enter")
+  tab.point_at(css("h1"), 10.0, 10.0)
+  tab.pointer_up()
+  expect text_of(tab, ".held, .purse, .asked") == "0 coins left | Is the Sun door safe?"
+}
