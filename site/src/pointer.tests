@@ -226,3 +226,46 @@ test "a piece doesn't lift if the last coin was spent between the press and the 
   tab.pointer_up()
   expect text_of(tab, ".held, .purse, .asked") == "0 coins left | Is the Sun door safe?"
 }
+
+type Interruption = last_coin | open_door | spent_chamber | fresh_chamber | rules | clear
+
+// This goes by the keyboard, since the pointer is holding a piece.
+fn interrupt(tab: BrowserTab, interruption: Interruption) {
+  match interruption {
+    :last_coin => tab.press_in("Ask Asha", "enter")
+    :open_door => {
+      tab.press_in("Open the Sun door", "enter")
+      tab.press_in("Trust to luck", "enter")
+    }
+    :spent_chamber => tab.press_in("The Quarry", "left")
+    :fresh_chamber => tab.press_in("The Quarry", "right")
+    :rules => {
+      tab.press_in("Rules", "enter")
+      tab.press_in("Back to the sphinxes", "enter")
+    }
+    :clear => tab.press_in("Clear", "enter")
+  }
+}
+
+test "whatever happens during a drag, letting go empties the hand, and the next drag works" {
+  set_time_limit(120s)
+  (interruption, is_lifted) = (each(Interruption.all), each(false, true))
+  tab = open_wide()
+  tab.click("The Mirrors")
+  tab.click("a door is safe")
+  tab.click("Ask Asha")
+  tab.click("The Quarry")
+  tab.click("a door is safe")
+
+  tab.point_at("not", 10.0, 10.0)
+  tab.pointer_down()
+  if is_lifted { tab.point_at(css(".tablet"), 10.0, 10.0) }
+  interrupt(tab, interruption)
+  tab.point_at(css("h1"), 10.0, 10.0)
+  tab.pointer_up()
+
+  tab.click("The Gate")
+  expect tab.count(css(".held, .block")) == 0
+  tab.drag("a word means yes", "Gap 1")
+  expect text_of(tab, ".held, .reading") == "Does KA mean yes?"
+}
