@@ -22,8 +22,9 @@ pub live pointer = @drag.pointer
 pub fn press(piece: Piece, handle: EventHandle) { @drag.begin(piece, handle) }
 
 fn lift(piece: Piece) {
-  // A disabled button can still be pressed, and the chamber may have changed since the press.
-  if not piece.is_offered_in(game.chamber) {
+  // A disabled button can still be pressed. Since the press, the chamber may have changed, or the
+  // tablet may have gone with the last coin or an open door.
+  if not game.takes_questions or not piece.is_offered_in(game.chamber) {
     @drag.stop()
     return
   }
