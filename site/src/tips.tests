@@ -1,5 +1,6 @@
 // These need layout, so they run in Chromium.
-import test_tabs { css, open_tab, role, wait }
+import test_tabs { BoundingBox, BrowserTab, css, open_tab, role, wait }
+import ./player { add }
 
 with test_tabs
 
@@ -12,4 +13,35 @@ test "a link can be clicked after the pointer has rested on the fact above it" {
   tab.pointer_down()
   tab.pointer_up()
   expect tab.count(css(".block")) == 1
+}
+
+// A page that has every kind of tooltip, in a window that's tall enough not to scroll.
+fn open_with_question(width: Int) -> BrowserTab {
+  tab = open_tab("/")
+  tab.resize(width, 2000)
+  add(tab, [:both, :door, :meaning])
+  tab
+}
+
+// This fails if anything that isn't part of `region` would take a click there.
+fn point_at_middle(tab: BrowserTab, region: Str, box: BoundingBox) {
+  corner = tab.bounding_box(region)
+  tab.point_at(region, box.x + box.width / 2.0 - corner.x, box.y + box.height / 2.0 - corner.y)
+}
+
+// Rests the pointer on something until its tooltip shows.
+fn rest_on(tab: BrowserTab, box: BoundingBox) {
+  tab.click(css("h1"))
+  point_at_middle(tab, css(".page"), box)
+  wait(1s)
+  expect tab.texts(role(:tooltip)).size == 1
+}
+
+test "the pointer reaches whatever is under a tooltip" {
+  set_time_limit(120s)
+  tab = open_with_question(each(390, 1366))
+  for box in tab.bounding_boxes(css("[data-tip]")) {
+    rest_on(tab, box)
+    point_at_middle(tab, css("main"), tab.bounding_box(role(:tooltip)))
+  }
 }
