@@ -69,3 +69,6 @@ h1, h2, h3 { font-family: var(--font-heading) }
 @media (prefers-reduced-motion: reduce) {
   *, ::before, ::after { animation: none !important; transition: none !important }
 }
+
+/* A tooltip often lies over the next piece, and mustn't take the click that's meant for that. */
+.floating-panel:has([role="tooltip"]) { pointer-events: none }
