@@ -47,3 +47,20 @@ test "the pointer reaches whatever is under a tooltip" {
     point_at_middle(tab, css("main"), tab.bounding_box(role(:tooltip)))
   }
 }
+
+// What the page says, and each tooltip that shows, while Tab goes once round it.
+fn read_by_keyboard(tab: BrowserTab) -> Text {
+  var words = tab.texts(css("main")).join(" ")
+  tab.focus("Rules")
+  loop {
+    tab.press("tab")
+    if tab.is_focused("Rules") { return words }
+    words.add(tab.texts(role(:tooltip)).join(" "))
+  }
+}
+
+test "a player who has no mouse can learn what the forecast's suns and moons stand for" {
+  set_time_limit(120s)
+  tab = open_with_question(1366)
+  expect read_by_keyboard(tab).contains("safe door in each situation that would remain")
+}
