@@ -64,3 +64,16 @@ test "a player who has no mouse can learn what the forecast's suns and moons sta
   tab = open_with_question(1366)
   expect read_by_keyboard(tab).contains("safe door in each situation that would remain")
 }
+
+// This leaves out the medallions above `main`. Their tooltips name a chamber, and so does the
+// heading when an arrow key goes there.
+test "all that a tooltip tells the mouse can be read with the keyboard alone" {
+  set_time_limit(120s)
+  tab = open_with_question(1366)
+  words = read_by_keyboard(tab)
+  for box in tab.bounding_boxes(css("main [data-tip]")) {
+    rest_on(tab, box)
+    tip = tab.texts(role(:tooltip))[0]
+    expect words.contains(tip)
+  }
+}
