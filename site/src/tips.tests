@@ -15,12 +15,10 @@ test "a link can be clicked after the pointer has rested on the fact above it" {
   expect tab.count(css(".block")) == 1
 }
 
-// A page that has every kind of tooltip, in a window that's tall enough not to scroll. The Great
-// Hall's long table keeps them all from hanging off the end of the page.
+// A page that has every kind of tooltip, in a window that's tall enough not to scroll.
 fn open_with_question(width: Int) -> BrowserTab {
   tab = open_tab("/")
   tab.resize(width, 2000)
-  tab.click("The Great Hall")
   add(tab, [:both, :door, :meaning])
   tab
 }

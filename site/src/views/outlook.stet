@@ -11,6 +11,7 @@ pub view Outlook(question: Question) {
       <OutcomeCard outcome={outcome}/>
     }
   </ul>
+  <small class="muted">"The marks show the safe door in each situation that would remain."</small>
 }
 
 view OutcomeCard(outcome: Outcome) {
@@ -28,12 +29,7 @@ view OutcomeCard(outcome: Outcome) {
         :nothing => "nothing learned"
       }
     </span>
-    <div
-      class="marks"
-      role="img"
-      aria-label={@tally.join(", ")}
-      data-tip="The safe door in each situation that would remain"
-    >
+    <div class="marks" role="img" aria-label={@tally.join(", ")}>
       for door in Door.all {
         for mark in 0..count_safe(outcome.remaining, door) key mark { <DoorMark door={door}/> }
       }
