@@ -70,6 +70,16 @@ test "a selected gap is filled first, and a selected piece is wrapped" {
     == "Is it true that your answer to this is ZU exactly when ZU does not mean yes?"
 }
 
+test "a selected piece still takes the next one after its field has been set" {
+  tab = open_tab("/")
+  add(tab, [:both, :door, :meaning])
+  tab.click("Select piece 1.2")
+  pick(tab, "1.2", "Word", "ZU")
+  add(tab, [:denial])
+  expect text_of(tab, ".reading")
+    == "Is it true that the Sun door is safe and ZU does not mean yes?"
+}
+
 test "Undo takes back a clearing, a removal and a choice in a field" {
   tab = open_tab("/")
   expect tab.is_disabled("Undo") and tab.is_disabled("Clear")

@@ -48,6 +48,15 @@ test "a dragged piece fills the gap, or wraps the piece, that it's dropped on" {
   expect text_of(tab, ".reading") == "Is it true that KA means yes or the Sun door is not safe?"
 }
 
+test "a piece that's dropped on the bare tablet fills the selected gap" {
+  tab = open_wide()
+  add(tab, [:either])
+  tab.click("Gap 1.2")
+  carry(tab, "a door is safe", css(".tablet"))
+  tab.pointer_up()
+  expect tab.attribute(css(".block.piece-fact"), "data-spot") == "1.2"
+}
+
 test "a drag that's canceled, dropped elsewhere or put back adds nothing" {
   tab = open_wide()
   carry(tab, "and", "Gap 1")
