@@ -80,6 +80,28 @@ test "a selected piece still takes the next one after its field has been set" {
     == "Is it true that the Sun door is safe and ZU does not mean yes?"
 }
 
+test "whatever is selected stays so, whichever field is set" {
+  set_time_limit(120s)
+  tab = open_tab("/")
+  add(tab, [:would_say, :alike, :either, :nature, :meaning, :both, :own_answer, :both, :door])
+  fields = [
+    ("1", "Who", ["Cleo", "you"]),
+    ("1", "Word", ["ZU", "KA"]),
+    ("1.1.1.1", "Who", ["Bast", "you"]),
+    ("1.1.1.1", "Nature", ["whimsical", "truthful"]),
+    ("1.1.1.2", "Word", ["ZU", "KA"]),
+    ("1.1.2.1", "Word", ["ZU", "KA"]),
+    ("1.1.2.2.1", "Door", ["Moon", "Sun"]),
+  ]
+  for turn, selected in ["1", "1.1", "1.1.1.1", "1.1.1.2", "1.1.2.1", "1.1.2.2.1"] {
+    tab.click("Select piece {selected}")
+    for (spot, field, options) in fields {
+      pick(tab, spot, field, options[turn % 2])
+      expect tab.attribute(css(".target"), "data-spot") == selected
+    }
+  }
+}
+
 test "Undo takes back a clearing, a removal and a choice in a field" {
   tab = open_tab("/")
   expect tab.is_disabled("Undo") and tab.is_disabled("Clear")

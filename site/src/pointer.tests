@@ -57,6 +57,26 @@ test "a piece that's dropped on the bare tablet fills the selected gap" {
   expect tab.attribute(css(".block.piece-fact"), "data-spot") == "1.2"
 }
 
+test "a drop on the bare tablet does what a click does, whatever is selected" {
+  set_time_limit(120s)
+  tab = open_wide()
+  for piece in ["or", "or", "a door is safe"] { tab.click(css(".shelf button", text: piece)) }
+  for selection in ["Select piece 1", "Select piece 1.1.1", "Gap 1.1.2", "Gap 1.2"] {
+    for piece in ["a word means yes", "not"] {
+      tab.click(selection)
+      tab.click(piece)
+      clicked = text_of(tab, ".tablet")
+      tab.click("Undo")
+
+      tab.click(selection)
+      carry(tab, piece, css(".tablet"))
+      tab.pointer_up()
+      expect text_of(tab, ".tablet") == clicked
+      tab.click("Undo")
+    }
+  }
+}
+
 test "a drag that's canceled, dropped elsewhere or put back adds nothing" {
   tab = open_wide()
   carry(tab, "and", "Gap 1")
