@@ -60,7 +60,7 @@ pub fn turn_to(sphinx: Sphinx) { @visit.addressed = sphinx }
 pub fn ask() {
   asked = @question else return
   if @visit.round.toss_and_ask(@addressed, asked) is none { return }
-  put([], :gap)
+  clear_tablet()
   Window.focus("temple")
   Window.scroll_into_view("temple")
 }
@@ -89,11 +89,13 @@ pub fn snap_piece(piece: Piece, spot: Spot) { change_tablet(it => it.snap(piece,
 
 pub fn remove_piece(spot: Spot) { change_tablet(it => it.remove(spot)) }
 
-pub fn put(spot: Spot, replacement: Draft) { change_tablet(it => it.put(spot, replacement)) }
+pub fn reword(spot: Spot, reworded: Draft) { change_tablet(it => it.reword(spot, reworded)) }
+
+pub fn clear_tablet() { change_tablet(it => it.put([], :gap)) }
 
 // Puts a whole question on the tablet, in place of what's there.
 pub fn lay_out(whole: Question) {
-  put([], Draft.of(whole))
+  change_tablet(it => it.put([], Draft.of(whole)))
   Window.focus("builder")
 }
 

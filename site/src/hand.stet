@@ -56,6 +56,6 @@ fn spot_under_pointer() -> Spot? {
     return game.tablet.draft.spots().first_where(spot => spot_name(spot) == name)
   }
 
-  // The bare tablet counts as its next gap, so a small gap needs no careful aim.
-  if element.closest(".tablet") is none { none } else { game.tablet.draft.gaps().first() }
+  // The bare tablet counts as the place where the next piece goes, so that needs no careful aim.
+  if element.closest(".tablet") is none { none } else { game.tablet.target() }
 }

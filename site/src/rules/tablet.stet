@@ -69,6 +69,16 @@ pub fn Tablet.put(edit self, spot: [Int], replacement: Draft) {
   self = Tablet { chamber: @chamber, draft }
 }
 
+// Puts in a piece whose fields have been set. That adds no piece, so the selection is still wanted.
+pub fn Tablet.reword(edit self, spot: [Int], reworded: Draft) {
+  claim @selected == old @selected
+  claim if succeeds { (old @draft).replaced(spot, reworded) == @draft }
+
+  selected = copy @selected
+  @put(spot, reworded)
+  @selected = selected
+}
+
 pub fn Tablet.toggle_selection(edit self, take spot: Spot) {
   @selected = if @selected == spot { none } else { spot }
 }

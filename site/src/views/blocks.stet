@@ -57,7 +57,7 @@ pub view Block(part: Draft, spot: Spot) {
 view Words(part: Draft, spot: Spot) {
   match part {
     :gap => {}
-    :fact(fact) => <FactWords fact={fact} on.change={game.put(spot, :fact(value))}/>
+    :fact(fact) => <FactWords fact={fact} on.change={game.reword(spot, :fact(value))}/>
     :denial(inner) => {
       <strong>"not"</strong>
       <Block part={inner} spot={spot + [0]}/>
@@ -69,12 +69,13 @@ view Words(part: Draft, spot: Spot) {
     }
     :would_say(who, word, inner) => {
       <span>
-        "if I asked " <WhoField who={who} on.pick={game.put(spot, :would_say(value, word, inner))}/>
+        "if I asked "
+        <WhoField who={who} on.pick={game.reword(spot, :would_say(value, word, inner))}/>
       </span>
       <Block part={inner} spot={spot + [0]}/>
       <span>
         if who == :you { "you’d say " } else { "she’d say " }
-        <WordField word={word} on.pick={game.put(spot, :would_say(who, value, inner))}/>
+        <WordField word={word} on.pick={game.reword(spot, :would_say(who, value, inner))}/>
       </span>
     }
   }

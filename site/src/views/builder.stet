@@ -17,7 +17,7 @@ pub view Builder() {
       <button
         class="ghost small"
         disabled={game.tablet.draft == :gap}
-        on.click={game.put([], :gap)}
+        on.click={game.clear_tablet()}
       >
         <Icon name={icons.eraser}/>"Clear"
       </button>
