@@ -136,3 +136,9 @@ test "a piece that has nowhere to go is refused, with the reason" {
   expect tab.has_text(css(".toasts"), "The tablet is full.")
   expect tab.count(css(".block")) == 16
 }
+
+test "refusals don't pile up over the page" {
+  tab = open_tab("/")
+  add(tab, [:denial, :door] + List.filled(12, Piece.meaning))
+  expect 1 <= tab.count(css(".toast")) <= 3
+}
