@@ -111,7 +111,8 @@ pub fn undo_change() {
 fn change_tablet(change: fn(edit Tablet) fails Refusal) {
   var changed = @visit.tablet
   change(edit changed) catch refusal {
-    toasts.show(excuse(refusal), kind: :warning)
+    // Warnings would pile up, but only three plain toasts show at once.
+    toasts.show(excuse(refusal))
     return
   }
 
