@@ -4,6 +4,7 @@ import widgets/toasts
 import widgets/tooltips
 import ./game
 import ./seals
+import ./rules/notebook { Notebook }
 import ./rules/round { Round }
 import ./views/briefing { Briefing }
 import ./views/builder { Builder }
@@ -16,6 +17,7 @@ import ./views/verdict { VerdictPanel }
 
 // The page never picks the true situation or a whim itself.
 claim never uses Round.new except [Round.deal]
+claim never uses Notebook.new except [Round.deal]
 claim never uses Round.ask except [Round.toss_and_ask]
 
 // Only a proof earns a seal. `award` takes nothing less, and nothing else is ever saved.

@@ -23,6 +23,13 @@ pub type Round { truth: Situation, pub readonly notebook: Notebook, pub readonly
       and (ending.verdict == :proved)
         == every situation in @notebook.remaining { situation.safe == ending.door }
   }
+  // Nothing changes the deal, takes back a reply or shuts a door that has been opened.
+  claim every method {
+    @truth == old @truth
+      and @notebook.chamber == old @notebook.chamber
+      and @notebook.exchanges.starts_with(old @notebook.exchanges)
+      and if old @ending is not none { identical(self, old self) }
+  }
 
 pub fn Round.new(chamber: Chamber, truth: Situation) -> Round {
   require chamber.admits(truth)
@@ -93,6 +100,15 @@ pub fn Round.toss_and_ask(edit self, sphinx: Sphinx, question: Question) -> Repl
       and last Random.below(sides) returned side
       and sides == 2
       and (whim == :ka) == (side == 0)
+  }
+
+  // It's this round that hears the question, and it's left as that asking left it.
+  claim before Round.ask(round) { identical(round, old self) }
+  claim last Round.ask returned reply and result == reply
+  claim @ending == old @ending
+  claim match result {
+    none => identical(self, old self)
+    some(reply) => identical(@notebook, (old @notebook).after(Exchange { sphinx, question, reply }))
   }
 
   @ask(sphinx, question, Word.all[Random.below(Word.all.size)])
