@@ -59,7 +59,8 @@ pub fn turn_to(sphinx: Sphinx) { @visit.addressed = sphinx }
 // Asking clears the tablet, so a double click can't spend two coins.
 pub fn ask() {
   asked = @question else return
-  if @visit.round.toss_and_ask(@addressed, asked) is none { return }
+  _ = @visit.round.toss_and_ask(@addressed, asked)
+    else panic("a round takes any question that’s on its own tablet")
   clear_tablet()
   Window.focus("temple")
   Window.scroll_into_view("temple")
