@@ -14,6 +14,14 @@ It's written in Stet, whose pages are experimental, and it has been tried only i
     stet prove          # proves the claims
     stet test           # runs the tests, a few of them in Chromium
 
+## Open questions for the owner
+
+SPEC.md doesn't settle these.
+
+- **Should a round outlast a reload?** Today a reload loses every unfinished round, with its replies and the question on its tablet, and gives no warning. Saving a round would put its true situation in the browser's storage, where a player could read it. The page could instead keep just the tablet, or ask before it's left.
+- **Should a new deal keep the tablet?** Today “Start this chamber over” and “Play this chamber again” empty it, and Undo can't bring the question back.
+- **Should a stumped question always be free?** It is today, however often, and it's evidence too. So a player can learn things at no cost, as by “Is your answer KA?” in the deals where that stumps her. The last two chambers need a stump to be evidence, but the number of refunds could be limited.
+
 ## The rules that it keeps
 
 - Each question is evaluated in every remaining situation, and the true one is never discarded.
@@ -40,6 +48,7 @@ SPEC.md leaves these open, and this is how they were decided.
 - A sphinx who'd be stumped wouldn't say either word. Inside “if I asked Bast”, “you” means Bast.
 - Being stumped is evidence, so it strikes out the situations in which she would have answered.
 - A question has at most 16 pieces.
+- A piece that's clicked, or dropped on the bare tablet, goes to the selected piece or gap, or else to the first gap. Setting a field keeps the selection, and any other change to the question ends it.
 - If you change chamber in the middle of a drag, and drop a piece where it's struck out, the tablet refuses it and says why.
 
 ## What's proved
@@ -57,6 +66,7 @@ These hold for every question, however deeply it's nested. What a question means
 - A situation remains exactly if it fits the chamber's inscription and every reply so far. The true one always remains, and none is counted twice.
 - An answer costs one coin, and a stumped sphinx costs none. A question is refused only when the coins are gone, a door has been opened, or it has a piece that's struck out in the chamber.
 - No sphinx hears a question with a piece that's struck out in her chamber.
+- No move changes a round's true situation or takes back a reply. Once a door is open, no move changes the round at all.
 
 **The tablet**
 
@@ -85,6 +95,7 @@ These hold for every question, however deeply it's nested. What a question means
 
 - They're about calls that return, so they don't rule out a panic.
 - They're about values, and not about what's drawn. Of the page's handlers they say only that rounds and whims come from the fair draws, and that seals come from proofs. That rests on Stet's experimental model of a page.
+- They're about one round. That the page passes it the sphinx, the question and the door that the player chose, and never goes back to an older copy of it, is only tested.
 - They take Stet's random numbers to be fair.
 - That each chamber starts with a worked answer is worked out by the build, for all seven.
 - The limit of 16 pieces is the tablet's. A round would hear a longer question, but the page asks only what's on the tablet.
@@ -96,10 +107,12 @@ These hold for every question, however deeply it's nested. What a question means
 - Which pieces each chamber lacks, how many coins it gives, and that a struck-out piece doesn't lift.
 - That the page gives each chamber its own tablet, which is checked after every event of every page test.
 - That a worked answer is still offered after another question, if enough coins are left.
+- That the next piece goes where the player has selected, and that a drag which is interrupted leaves nothing in the hand.
+- That a tooltip never takes a click, and that its words can be read without a mouse. A medallion's is the exception: the keyboard gets a chamber's name by going there.
 - That the page's text gives away nothing of the deal but the replies, until a door is opened.
 - All else that the page shows and does, including how it draws the table, the forecast and the verdict, dragging, Undo, changing chamber, keeping the seals and the fit on a phone. One test reads each inscription's English off the page, and compares it with the table's rows.
 
-Two conditions are checked at run time wherever they aren't proved, and would panic: a round's true situation fits its inscription, and a notebook records only a question that could be asked.
+Three conditions are checked at run time wherever they aren't proved, and would panic: a round's true situation fits its inscription, a notebook records only a question that could be asked, and a round takes the question that's on its tablet.
 
 That the English of the hints and of the Rules dialog matches the code has only been checked by reading.
 
