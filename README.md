@@ -14,24 +14,20 @@ It's written in Stet, whose pages are experimental, and it has been tried only i
     stet prove          # proves the claims
     stet test           # runs the tests, a few of them in Chromium
 
-## Open questions for the owner
-
-SPEC.md doesn't settle these.
-
-- **Should a round outlast a reload?** Today a reload loses every unfinished round, with its replies and the question on its tablet, and gives no warning. Saving a round would put its true situation in the browser's storage, where a player could read it. The page could instead keep just the tablet, or ask before it's left.
-- **Should a new deal keep the tablet?** Today “Start this chamber over” and “Play this chamber again” empty it, and Undo can't bring the question back.
-- **Should a stumped question always be free?** It is today, however often, and it's evidence too. So a player can learn things at no cost, as by “Is your answer KA?” in the deals where that stumps her. The last two chambers need a stump to be evidence, but the number of refunds could be limited.
-
 ## The rules that it keeps
 
 - Each question is evaluated in every remaining situation, and the true one is never discarded.
-- A question with no consistent answer stumps the sphinx, and is refunded.
+- A question with no consistent answer stumps the sphinx, and is refunded, however often.
 - A win is proved only when all the remaining situations share the same safe door.
-- Only a proof earns a seal, and every chamber can be won by one.
+- Only a proof or a sure plan earns a seal, and every chamber can be won by either.
 - A deal can be any situation that the inscription's words allow, and they're all equally likely.
 - The forecast never promises what the reply doesn't give.
 - A piece that's struck out in a chamber doesn't lift when it's dragged, and trying changes nothing. It can't get into a question in any other way, so no sphinx there ever hears it.
 - Any question that fits on the tablet and uses only the chamber's own pieces can be asked, while there's a coin left and no door is open.
+- A round doesn't outlast a reload. A new deal starts with an empty tablet, and leaves the plan alone.
+- A plan is sure exactly when following it in a real round ends in a proof, whatever the deal and the picks. Nothing else earns gold.
+- A plan's four chances are exact, and add up to 1. A plan never asks what a round would refuse.
+- Planning neither changes a round under way, tablet included, nor gives away anything of its deal.
 
 Three chambers lack some pieces, and the other four have them all.
 
@@ -50,6 +46,22 @@ SPEC.md leaves these open, and this is how they were decided.
 - A question has at most 16 pieces.
 - A piece that's clicked, or dropped on the bare tablet, goes to the selected piece or gap, or else to the first gap. Setting a field keeps the selection, and any other change to the question ends it.
 - If you change chamber in the middle of a drag, and drop a piece where it's struck out, the tablet refuses it and says why.
+
+## Plans
+
+A round can be won by a good deal. A plan has no deal: it says what to do after every reply, starting from the inscription and the chamber's full coins. Each chamber has one, under the Plan tab.
+
+- A plan begins as one empty branch. A branch is empty, holds a door, or holds a *step*: a sphinx and a question of the chamber's own pieces. Under a step there's one branch for each reply that could come there, in the order KA, ZU, stumped.
+- Choosing a branch shows the coins, table and forecast of a round that had come that way, and puts its step on the tablet. A step is set or changed only when a question with no gaps is confirmed.
+- KA and ZU cost a coin, and a stump costs none. A branch with no coin left takes no step, and a plan holds at most 12 steps. A refusal says why, and changes nothing.
+- Any branch can be emptied or replaced. Changing a step keeps what's under each reply that can still come, at every depth, and drops the rest. A newly possible reply gets an empty branch. Undo takes back a change whole.
+- Hints can be read, but “Build it for me” isn't offered.
+
+**The judgment** gives the exact chances that following the plan ends proved, lucky, lost or unfinished, as fractions in lowest terms. Each door is marked as a proof, or with how many of the situations left there it loses in. A plan is *sure* when its chance of proof is 1. Otherwise a button goes to the first branch, in reading order, that's empty or holds an unproved door.
+
+**A gold seal** is earned by a sure plan, and the chamber then counts as sealed too. A plan's *size* is the total of the pieces in its questions, and the chamber shows the smallest size of any sure plan so far. Spoiling a plan loses neither.
+
+**The browser keeps** plans, gold seals and records, beside the seals that it kept before. A saved plan that's unreadable or breaks these rules is dropped, and costs no other plan, seal or record.
 
 ## What's proved
 
