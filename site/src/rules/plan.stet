@@ -1,0 +1,137 @@
+// What a player would do after every reply that could come. A plan has no deal.
+import ./answers { Reply, all_replies }
+import ./chambers { Chamber }
+import ./draft { Draft }
+import ./forecast { outcomes }
+import ./notebook { Exchange, Notebook }
+import ./pieces { offers_all }
+import ./question { Question }
+import ./situation { Door, Sphinx }
+import ./tablet { max_pieces }
+
+pub const max_steps = 12
+
+pub type Branch = empty | door(Door) | step(Step)
+
+// A reply that can't come has nothing under it, and isn't counted among the plan's branches.
+pub data Step {
+  sphinx: Sphinx,
+  question: Question,
+  if_ka: Branch = :empty,
+  if_zu: Branch = :empty,
+  if_stumped: Branch = :empty,
+}
+
+// The replies that lead to a branch. The first branch is at [].
+pub type Route = List<Reply>
+
+// A branch, with all that a player would know on coming to it.
+pub data Place { route: Route, branch: Branch, notebook: Notebook }
+
+pub type Refusal = no_such_branch | no_coin | too_many_steps | unfit_question
+
+pub type Plan { pub readonly chamber: Chamber, pub readonly root: Branch }
+
+pub fn Plan.new(chamber: Chamber) -> Plan { Plan { chamber, root: :empty } }
+
+// What the player knows before any question.
+pub fn Plan.start(self) -> Notebook { Notebook(@chamber) }
+
+// Every branch in reading order, each before those that are under it.
+pub fn Plan.places(self) -> List<Place> { places_from([], @root, @start()) }
+
+pub fn Plan.at(self, route: [Reply]) -> Place? {
+  @places().first_where(place => place.route == route)
+}
+
+pub fn Plan.step_count(self) -> Int { @root.steps().size }
+
+// The total of the pieces in its questions.
+pub fn Plan.size(self) -> Int { @root.steps().sum(step => pieces_in(step.question)) }
+
+pub fn Plan.empty(edit self, route: [Reply]) { @put(route, :empty) }
+
+pub fn Plan.set_door(edit self, route: [Reply], door: Door) { @put(route, :door(door)) }
+
+// If there's a step here already, the new one keeps what's under each reply that can still come.
+pub fn Plan.set_step(edit self, route: [Reply], sphinx: Sphinx, question: Question) {
+  place = @at(route) else fail Refusal.no_such_branch
+  step = match place.branch {
+    :step(earlier) => Step { ..earlier, sphinx, question }
+    else => Step { sphinx, question }
+  }
+
+  @put(route, pruned(:step(step), place.notebook))
+}
+
+fn Plan.put(edit self, route: [Reply], branch: Branch) {
+  if @at(route) is none { fail Refusal.no_such_branch }
+  root = @root.replaced(route, branch)
+  if root.steps().size > max_steps { fail Refusal.too_many_steps }
+  @root = root
+}
+
+pub fn Step.under(self, reply: Reply) -> read Branch {
+  match reply {
+    :says(:ka) => @if_ka
+    :says(:zu) => @if_zu
+    :stumped => @if_stumped
+  }
+}
+
+pub fn Step.exchange(self, reply: Reply) -> Exchange {
+  Exchange { sphinx: @sphinx, question: @question, reply }
+}
+
+fn pieces_in(question: Question) -> Int { Draft.of(question).spots().size }
+
+fn Branch.steps(self) -> List<Step> {
+  :step(step) = self else return []
+  [step] + all_replies.flat_map(reply => step.under(reply).steps())
+}
+
+fn Branch.replaced(self, route: [Reply], replacement: Branch) -> Branch {
+  [reply, ..] = route else return copy replacement
+  :step(step) = self else panic("a route goes only through steps")
+  changed = step.under(reply).replaced(route[1..], replacement)
+  :step(match reply {
+    :says(:ka) => Step { ..step, if_ka: changed }
+    :says(:zu) => Step { ..step, if_zu: changed }
+    :stumped => Step { ..step, if_stumped: changed }
+  })
+}
+
+fn places_from(route: Route, branch: Branch, notebook: Notebook) -> List<Place> {
+  var found = [Place { route, branch, notebook }].list()
+  :step(step) = branch else return found
+  for outcome in outcomes(notebook, step.sphinx, step.question) {
+    reply = outcome.reply
+    after = notebook.after(step.exchange(reply))
+    found += places_from(copy route + [reply], step.under(reply), after)
+  }
+
+  found
+}
+
+// Drops what's under each reply that can't come, at every depth. Fails at a step that a round or
+// its tablet would refuse.
+fn pruned(branch: Branch, notebook: Notebook) -> Branch {
+  :step(step) = branch else return copy branch
+  if notebook.coins == 0 { fail Refusal.no_coin }
+  if pieces_in(step.question) > max_pieces
+      or not offers_all(notebook.chamber, Draft.of(step.question)) {
+    fail Refusal.unfit_question
+  }
+
+  :step(Step {
+    ..step,
+    if_ka: pruned_under(step, :says(:ka), notebook),
+    if_zu: pruned_under(step, :says(:zu), notebook),
+    if_stumped: pruned_under(step, :stumped, notebook),
+  })
+}
+
+fn pruned_under(step: Step, reply: Reply, notebook: Notebook) -> Branch {
+  after = notebook.after(step.exchange(reply))
+  if after.remaining.is_empty() { :empty } else { pruned(step.under(reply), after) }
+}
