@@ -1,7 +1,7 @@
 // The state of play.
-import extra/undo { History }
 import widgets/dialog
 import widgets/toasts
+import ./bench { Bench }
 import ./seals
 import ./rules/advice { hints }
 import ./rules/chambers { Chamber }
@@ -13,13 +13,7 @@ import ./rules/situation { Door, Sphinx, agreed_door }
 import ./rules/tablet { Refusal, Tablet }
 
 // A round, with all that the player has set up around it.
-data Visit {
-  round: Round,
-  addressed: Sphinx = :asha,
-  tablet: Tablet,
-  history: History<Tablet> = History<Tablet>.new(),
-  hints_read: Int = 0,
-}
+data Visit { round: Round, bench: Bench, hints_read: Int = 0 }
 
 var visit = deal(seals.unsealed.first() else :gate)
 
@@ -27,20 +21,20 @@ var visit = deal(seals.unsealed.first() else :gate)
 var unfinished = Map<Chamber, Visit>()
 
 // A tablet goes by its own chamber's pieces, so it mustn't be carried to another, even by Undo.
-tested claim @visit.tablet.chamber == @visit.round.notebook.chamber
+tested claim @visit.bench.tablet.chamber == @visit.round.notebook.chamber
 
 pub live notebook = @visit.round.notebook
 pub live chamber = @notebook.chamber
 pub live ending = @visit.round.ending
 pub live takes_questions = @visit.round.takes_questions()
 pub live is_settled = agreed_door(@notebook.remaining) is not none
-pub live addressed = @visit.addressed
-pub live tablet = @visit.tablet
+pub live addressed = @visit.bench.addressed
+pub live tablet = @visit.bench.tablet
 pub live question = if @takes_questions { @tablet.draft.question() } else { none }
 pub live hints_read = @visit.hints_read
-pub live can_undo = @visit.history.can_undo()
+pub live can_undo = @visit.bench.can_undo()
 
-fn deal(place: Chamber) -> Visit { Visit { round: Round.deal(place), tablet: Tablet(place) } }
+fn deal(place: Chamber) -> Visit { Visit { round: Round.deal(place), bench: Bench(place) } }
 
 pub fn deal_again() { @visit = Visit { ..deal(@chamber), hints_read: @hints_read } }
 
@@ -54,7 +48,7 @@ pub fn read_hint() {
   @visit.hints_read = min(@hints_read + 1, hints(@chamber).size)
 }
 
-pub fn turn_to(sphinx: Sphinx) { @visit.addressed = sphinx }
+pub fn turn_to(sphinx: Sphinx) { @visit.bench.addressed = sphinx }
 
 // Asking clears the tablet, so a double click can't spend two coins.
 pub fn ask() {
@@ -100,25 +94,13 @@ pub fn lay_out(whole: Question) {
   Window.focus("builder")
 }
 
-pub fn toggle_selection(spot: Spot) { @visit.tablet.toggle_selection(spot) }
+pub fn toggle_selection(spot: Spot) { change_tablet(it => it.toggle_selection(spot)) }
 
-pub fn undo_change() {
-  var earlier = @visit.tablet
-  if not @visit.history.undo(edit earlier) { return }
-  earlier.selected = none
-  @visit.tablet = earlier
-}
+pub fn undo_change() { @visit.bench.undo() }
 
 fn change_tablet(change: fn(edit Tablet) fails Refusal) {
-  var changed = @visit.tablet
-  change(edit changed) catch refusal {
-    // Warnings would pile up, but only three plain toasts show at once.
-    toasts.show(excuse(refusal))
-    return
-  }
-
-  if changed.draft != @visit.tablet.draft { @visit.history.record(@visit.tablet) }
-  @visit.tablet = changed
+  // Warnings would pile up, but only three plain toasts show at once.
+  @visit.bench.change(change) catch refusal { toasts.show(excuse(refusal)) }
 }
 
 table excuse(refusal: Refusal) -> Str {
