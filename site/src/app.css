@@ -11,8 +11,8 @@
 h1 { margin: 0 auto 0 0; font-size: clamp(1.3rem, 3vw, 1.75rem); font-weight: 600 }
 h1 em { color: var(--gold) }
 
-.chamber { margin: 0; padding: 0 }
-main, .play-area { display: grid; grid-template-columns: minmax(0, 1fr); align-items: start; gap: 0.7rem }
+.chamber, .mode { margin: 0; padding: 0 }
+main, .play-area, .mode { display: grid; grid-template-columns: minmax(0, 1fr); align-items: start; gap: 0.7rem }
 
 @media (width >= 68rem) {
   main { grid-template: "play briefing" auto "play table" 1fr / minmax(0, 1fr) 31rem }

@@ -3,13 +3,16 @@ import widgets/tabs
 import widgets/toasts
 import widgets/tooltips
 import ./game
+import ./planning { Mode }
 import ./seals
 import ./rules/notebook { Notebook }
+import ./rules/plan { Plan }
 import ./rules/round { Round }
 import ./views/briefing { Briefing }
 import ./views/builder { Builder }
 import ./views/corridor { Corridor }
 import ./views/help { Help }
+import ./views/planner { Planner }
 import ./views/situations { Situations }
 import ./views/temple { Temple }
 import ./views/transcript { News, Transcript }
@@ -17,7 +20,7 @@ import ./views/verdict { VerdictPanel }
 
 // The page never picks the true situation or a whim itself.
 claim never uses Round.new except [Round.deal]
-claim never uses Notebook.new except [Round.deal]
+claim never uses Notebook.new except [Round.deal, Plan.start]
 claim never uses Round.ask except [Round.toss_and_ask]
 
 // Only a proof earns a seal. `award` takes nothing less, and nothing else is ever saved.
@@ -44,6 +47,23 @@ view Page() {
 }
 
 view Play() {
+  <tabs.Tabs
+    id="modes"
+    class="modes"
+    aria-label="Round or plan"
+    items={Mode.all}
+    selected={planning.mode}
+    on.select={planning.switch_to(value)}
+  >
+    view label(mode) { {mode.title} }
+  </tabs.Tabs>
+  <tabs.Panel id="modes" class="mode">
+    if planning.is_on { <Planner/> } else { <RoundPanels/> }
+    if not game.notebook.exchanges.is_empty() { <Transcript/> }
+  </tabs.Panel>
+}
+
+view RoundPanels() {
   <Temple/>
   if game.ending is some(ending) {
     <VerdictPanel ending={ending}/>
@@ -51,5 +71,4 @@ view Play() {
     <News/>
     if game.takes_questions { <Builder/> }
   }
-  if not game.notebook.exchanges.is_empty() { <Transcript/> }
 }

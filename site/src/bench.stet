@@ -1,6 +1,8 @@
 // Where a question is built: a tablet, its earlier states, and the sphinx whom it's meant for.
 import extra/undo { History }
 import ./rules/chambers { Chamber }
+import ./rules/draft { Draft }
+import ./rules/question { Question }
 import ./rules/situation { Sphinx }
 import ./rules/tablet { Refusal, Tablet }
 
@@ -11,6 +13,16 @@ pub type Bench {
 }
 
 pub fn Bench.new(chamber: Chamber) -> Bench { Bench { tablet: Tablet(chamber) } }
+
+// The question has to be one that the chamber's tablet takes. There's nothing to undo.
+pub fn Bench.holding(chamber: Chamber, addressed: Sphinx, question: Question?) -> Bench {
+  var tablet = Tablet(chamber)
+  if question is some(whole) {
+    tablet.put([], Draft.of(whole)) catch _ { panic("the question doesn’t suit this tablet") }
+  }
+
+  Bench { addressed, tablet }
+}
 
 pub fn Bench.can_undo(self) -> Bool { @history.can_undo() }
 

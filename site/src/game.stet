@@ -2,6 +2,7 @@
 import widgets/dialog
 import widgets/toasts
 import ./bench { Bench }
+import ./planning
 import ./seals
 import ./rules/advice { hints }
 import ./rules/chambers { Chamber }
@@ -21,18 +22,31 @@ var visit = deal(seals.unsealed.first() else :gate)
 var unfinished = Map<Chamber, Visit>()
 
 // A tablet goes by its own chamber's pieces, so it mustn't be carried to another, even by Undo.
-tested claim @visit.bench.tablet.chamber == @visit.round.notebook.chamber
+tested claim @visit.bench.tablet.chamber == @chamber
+tested claim planning.desk.bench.tablet.chamber == @chamber
 
-pub live notebook = @visit.round.notebook
-pub live chamber = @notebook.chamber
-pub live ending = @visit.round.ending
-pub live takes_questions = @visit.round.takes_questions()
+pub live chamber = @visit.round.notebook.chamber
+
+// The panels show either the round or the plan's chosen branch, and only these values tell which.
+pub live notebook = if planning.is_on { planning.place.notebook } else { @visit.round.notebook }
+pub live ending = if planning.is_on { none } else { @visit.round.ending }
+live bench = if planning.is_on { planning.desk.bench } else { @visit.bench }
+pub live can_undo = if planning.is_on { planning.desk.can_undo() } else { @visit.bench.can_undo() }
+
+// A hint that was read in the round stays open in the plan, but planning never changes the round.
+pub live hints_read =
+  max(@visit.hints_read, if planning.is_on { planning.desk.hints_read } else { 0 })
+
+pub live takes_questions = if planning.is_on {
+  @notebook.coins > 0
+} else {
+  @visit.round.takes_questions()
+}
+
 pub live is_settled = agreed_door(@notebook.remaining) is not none
-pub live addressed = @visit.bench.addressed
-pub live tablet = @visit.bench.tablet
+pub live addressed = @bench.addressed
+pub live tablet = @bench.tablet
 pub live question = if @takes_questions { @tablet.draft.question() } else { none }
-pub live hints_read = @visit.hints_read
-pub live can_undo = @visit.bench.can_undo()
 
 fn deal(place: Chamber) -> Visit { Visit { round: Round.deal(place), bench: Bench(place) } }
 
@@ -40,15 +54,16 @@ pub fn deal_again() { @visit = Visit { ..deal(@chamber), hints_read: @hints_read
 
 pub fn enter(place: Chamber) {
   if place == @chamber { return }
-  if @ending is none { @unfinished[@chamber] = @visit }
+  if @visit.round.ending is none { @unfinished[@chamber] = @visit }
   @visit = @unfinished.swap_remove(place) else deal(place)
 }
 
 pub fn read_hint() {
-  @visit.hints_read = min(@hints_read + 1, hints(@chamber).size)
+  count = min(@hints_read + 1, hints(@chamber).size)
+  if planning.is_on { planning.set_hints_read(count) } else { @visit.hints_read = count }
 }
 
-pub fn turn_to(sphinx: Sphinx) { @visit.bench.addressed = sphinx }
+pub fn turn_to(sphinx: Sphinx) { change_bench(it => it.addressed = sphinx) }
 
 // Asking clears the tablet, so a double click can't spend two coins.
 pub fn ask() {
@@ -96,11 +111,17 @@ pub fn lay_out(whole: Question) {
 
 pub fn toggle_selection(spot: Spot) { change_tablet(it => it.toggle_selection(spot)) }
 
-pub fn undo_change() { @visit.bench.undo() }
+pub fn undo_change() {
+  if planning.is_on { planning.undo_change() } else { @visit.bench.undo() }
+}
+
+fn change_bench(change: fn(edit Bench)) {
+  if planning.is_on { planning.change_bench(change) } else { change(edit @visit.bench) }
+}
 
 fn change_tablet(change: fn(edit Tablet) fails Refusal) {
   // Warnings would pile up, but only three plain toasts show at once.
-  @visit.bench.change(change) catch refusal { toasts.show(excuse(refusal)) }
+  change_bench(it => it.change(change) catch refusal { toasts.show(excuse(refusal)) })
 }
 
 table excuse(refusal: Refusal) -> Str {

@@ -1,6 +1,5 @@
 // Questions and plans that several files of tests share.
 import ./answers { Reply }
-import ./chambers { Chamber }
 import ./plan { Plan, Route }
 import ./question { Question }
 import ./situation { Door, Sphinx }

@@ -1,5 +1,6 @@
 // What the player has to go on in this chamber.
 import ../game
+import ../planning
 import ./hints { Hints }
 
 pub view Briefing() {
@@ -15,7 +16,7 @@ pub view Briefing() {
     <p class="inscription">
       <small>"Carved here, and true"</small> <q>{game.chamber.inscription()}</q>
     </p>
-    if game.takes_questions and not game.is_settled { <Hints/> }
+    if planning.is_on or (game.takes_questions and not game.is_settled) { <Hints/> }
   </section>
 }
 

@@ -1,6 +1,7 @@
 // The panel where a question is put together.
 import icons { Icon }
 import ../game
+import ../planning
 import ../rules/situation { Sphinx }
 import ../rules/wording { sentence }
 import ./blocks { Block }
@@ -11,9 +12,8 @@ pub view Builder() {
   <section id="builder" class="panel" aria-label="Your question" tabindex="-1">
     <header>
       <h2>"Your question"</h2>
-      <button class="ghost small" disabled={not game.can_undo} on.click={game.undo_change()}>
-        <Icon name={icons.undo_2}/>"Undo"
-      </button>
+      // A plan's Undo is beside its branch, since it's needed where there's no tablet too.
+      if not planning.is_on { <UndoButton/> }
       <button
         class="ghost small"
         disabled={game.tablet.draft == :gap}
@@ -30,6 +30,12 @@ pub view Builder() {
     </footer>
     if game.question is some(question) { <Outlook question={question}/> }
   </section>
+}
+
+pub view UndoButton() {
+  <button class="ghost small" disabled={not game.can_undo} on.click={game.undo_change()}>
+    <Icon name={icons.undo_2}/>"Undo"
+  </button>
 }
 
 view Reading() {
@@ -57,8 +63,14 @@ view AskControls() {
         </button>
       }
     </div>
-    <button class="primary" disabled={game.question is none} on.click={game.ask()}>
-      "Ask {game.addressed.title}"
-    </button>
+    if planning.is_on {
+      <button class="primary" disabled={game.question is none} on.click={planning.set_step()}>
+        "Ask {game.addressed.title} here"
+      </button>
+    } else {
+      <button class="primary" disabled={game.question is none} on.click={game.ask()}>
+        "Ask {game.addressed.title}"
+      </button>
+    }
   </div>
 }

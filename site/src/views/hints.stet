@@ -1,6 +1,7 @@
 // Gives a chamber's hints one at a time, and then its worked answer.
 import icons { Icon }
 import ../game
+import ../planning
 import ../rules/advice
 
 pub view Hints() {
@@ -13,7 +14,7 @@ pub view Hints() {
         <Icon name={icons.lightbulb}/>
         if game.hints_read == 0 { "Give me a hint" } else { "Another hint" }
       </button>
-    } else {
+    } else if not planning.is_on {
       <WorkedAnswer/>
     }
   </div>

@@ -1,6 +1,7 @@
 // What has been asked and answered.
 import icons { Icon }
 import ../game
+import ../planning
 import ../rules/notebook { Exchange }
 import ../rules/situation { Situation }
 import ../rules/wording { sentence }
@@ -46,8 +47,10 @@ pub view News() {
 }
 
 pub view Transcript() {
-  <section class="panel transcript" aria-label="What you’ve asked">
-    <h2>"What you’ve asked"</h2>
+  live title = if planning.is_on { "On the way to this branch" } else { "What you’ve asked" }
+
+  <section class="panel transcript" aria-label={@title}>
+    <h2>{@title}</h2>
     <ol>
       for index, exchange in game.notebook.exchanges key index {
         <Entry number={index + 1} exchange={exchange}/>

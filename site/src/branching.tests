@@ -1,0 +1,193 @@
+import test_tabs { css, open_tab }
+import ./planner {
+  ask_for_the_door, choose, confirm, lines, open_plan, put_door, put_usual_doors, standing_at,
+}
+import ./player { add, open_door, text_of }
+
+with test_tabs
+
+test "a plan reads as a tree of sentences, with a branch for each reply" {
+  tab = open_plan("The Mirrors")
+  expect lines(tab) == ["To begin, nothing is planned yet."]
+  ask_for_the_door(tab, "Asha")
+  put_door(tab, "ZU", "Moon")
+  expect lines(tab) == [
+    "To begin, ask Asha: If I asked you “Is the Sun door safe?”, would you say KA?",
+    "If Asha says KA, nothing is planned yet.",
+    "If Asha says ZU, open the Moon door.",
+  ]
+  expect text_of(tab, ".extent") == "1 of 12 steps, size 2"
+}
+
+test "a branch with no coin left takes no step, and says why" {
+  tab = open_plan("The Mirrors")
+  ask_for_the_door(tab, "Asha")
+  for branch in ["KA", "ZU"] {
+    expect standing_at(tab, branch) == "0 coins left | Still possible: 4 of 8"
+    expect tab.count(css("#builder")) == 0
+    expect text_of(tab, ".standing")
+      == "4 situations remain. No coin is left on this branch, so it takes no step."
+  }
+}
+
+test "a branch shows the coins, table and forecast of a round that came that way" {
+  tab = open_tab("/")
+  tab.click("The Great Hall")
+  add(tab, [:would_say, :door])
+  tab.click("Ask Asha")
+  reply = text_of(tab, ".bubble")
+  add(tab, [:own_answer])
+  in_round = text_of(tab, ".purse, .situations, .outlook")
+
+  tab.click("Plan")
+  ask_for_the_door(tab, "Asha")
+  choose(tab, reply)
+  add(tab, [:own_answer])
+  expect text_of(tab, ".purse, .situations, .outlook") == in_round
+}
+
+test "a chosen step is ready to edit, and changes only when it's confirmed without gaps" {
+  tab = open_plan("The Gate")
+  add(tab, [:meaning])
+  confirm(tab, "Cleo")
+  choose(tab, "KA")
+  expect tab.count(css(".block")) == 0
+  tab.click(css(".segmented button", text: "Bast"))
+  choose(tab, "")
+  expect text_of(tab, ".reading, #builder .primary") == "Does KA mean yes? | Ask Cleo here"
+
+  planned = lines(tab)
+  add(tab, [:both])
+  expect tab.is_disabled("Ask Cleo here")
+  add(tab, [:door])
+  tab.click(css(".segmented button", text: "Asha"))
+  expect lines(tab) == planned
+  tab.click("Ask Asha here")
+  expect lines(tab)[0]
+    == "To begin, ask Asha: Is it true that KA means yes and the Sun door is safe?"
+}
+
+test "Undo takes back work on the tablet, and then each change whole" {
+  tab = open_plan("The Gate")
+  ask_for_the_door(tab, "Asha")
+  put_usual_doors(tab, "")
+  whole = lines(tab)
+  choose(tab, "")
+  tab.click("Empty this branch")
+  tab.click("Empty this branch")
+  add(tab, [:meaning])
+  tab.click("Undo")
+  expect tab.count(css(".block")) == 0 and lines(tab).size == 1
+  tab.click("Undo")
+  expect lines(tab) == whole and tab.count(css(".block")) == 2
+
+  tab.click("Undo")
+  expect text_of(tab, "#branch h2") == "After ZU"
+  for _ in 0..2 { tab.click("Undo") }
+  expect lines(tab) == ["To begin, nothing is planned yet."] and tab.is_disabled("Undo")
+}
+
+test "a thirteenth step is refused, and the plan stays as it was" {
+  set_time_limit(120s)
+  tab = open_plan("The Mirrors")
+  for depth in 1..=12 {
+    add(tab, [:own_answer])
+    tab.click("Ask Asha here")
+    expect lines(tab).size == depth + 3
+    choose(tab, List.filled(depth, "stumped").join("/"))
+  }
+
+  full = lines(tab)
+  add(tab, [:own_answer])
+  tab.click("Ask Asha here")
+  expect tab.has_text(css(".toasts"), "A plan holds at most 12 steps.")
+  expect lines(tab) == full and text_of(tab, ".reading") == "Is your answer to this KA?"
+}
+
+test "a plan offers hints, but no worked answer" {
+  tab = open_plan("The Gate")
+  tab.click("Give me a hint")
+  tab.click("Another hint")
+  expect tab.count(css(".hint")) == 2 and tab.count(css(".hints button")) == 0
+  tab.click("Round")
+  expect tab.count(css(".hint")) == 0
+  tab.click("Give me a hint")
+  tab.click("Another hint")
+  expect tab.is_visible("Build it for me")
+}
+
+test "planning leaves the round alone, and the round leaves the plan alone" {
+  tab = open_tab("/")
+  tab.click("The Great Hall")
+  add(tab, [:would_say, :door])
+  tab.click("Ask Asha")
+  add(tab, [:both, :meaning])
+  round = tab.screen()
+  expect text_of(tab, ".purse, .reading, .situations h2")
+    == "2 coins left | 1 gap left to fill. | Still possible: 16 of 24"
+
+  tab.click("Plan")
+  expect standing_at(tab, "") == "3 coins left | Still possible: 24 of 24"
+  expect tab.count(css(".block, .asked")) == 0 and tab.is_disabled("Undo")
+  ask_for_the_door(tab, "Bast")
+  put_door(tab, "KA", "Sun")
+  add(tab, [:either])
+  planned = text_of(tab, ".play-area")
+  tab.click("Round")
+  expect tab.screen() == round
+
+  tab.click("Give me a hint")
+  tab.click("Another hint")
+  while tab.is_visible("Build it for me") {
+    tab.click("Build it for me")
+    tab.click(css("#builder .primary"))
+  }
+
+  doors = tab.texts(css("tr:not(:has(.ruled-out)) .door"))
+  open_door(tab, if doors[0] == "Sun" { :sun } else { :moon })
+  expect text_of(tab, ".sealed, .gilded, .verdict h2") == "IV | Safe, and proved"
+  tab.click("Play this chamber again")
+  tab.click("Plan")
+  expect text_of(tab, ".play-area") == planned
+}
+
+test "a plan looks the same whatever the deal, even once a door is open" {
+  set_time_limit(120s)
+  tab = open_plan("The Gate")
+  ask_for_the_door(tab, "Asha")
+  first_look = text_of(tab, "main")
+  for _ in 0..8 {
+    tab.click("Round")
+    add(tab, [:door])
+    tab.click("Ask Asha")
+    tab.click("Plan")
+    expect text_of(tab, "main") == first_look
+    tab.click("Round")
+    open_door(tab, :sun)
+    tab.click("Plan")
+    expect text_of(tab, "main") == first_look
+    tab.click("Round")
+    tab.click("Play this chamber again")
+  }
+}
+
+test "each chamber has its own plan, and leaving one doesn't disturb its round" {
+  tab = open_tab("/")
+  add(tab, [:meaning])
+  tab.click("Ask Asha")
+  tab.click("Plan")
+  tab.click("Moon door here")
+  add(tab, [:would_say])
+  tab.click("The Serpent")
+  expect lines(tab) == ["To begin, nothing is planned yet."] and tab.is_disabled("Undo")
+  tab.click("Round")
+  open_door(tab, :sun)
+  tab.click("Plan")
+
+  tab.click("The Gate")
+  expect text_of(tab, ".line, .reading") == "To begin, open the Moon door. | 1 gap left to fill."
+  tab.click("Round")
+  expect text_of(tab, ".purse, .asked") == "1 coin left | Does KA mean yes?"
+  tab.click("The Serpent")
+  expect tab.count(css(".verdict")) == 0
+}

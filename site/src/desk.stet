@@ -1,0 +1,58 @@
+// A plan, with all that the player has set up around it.
+import extra/undo { History }
+import ./bench { Bench }
+import ./rules/plan { Place, Plan, Refusal, Route }
+
+// Undo goes back to the branch that was changed.
+data Version { plan: Plan, chosen: Route }
+
+pub type Desk {
+  pub readonly plan: Plan,
+  pub readonly chosen: Route = [],
+  pub bench: Bench,
+  pub hints_read: Int = 0,
+  history: History<Version> = History<Version>.new(),
+}
+
+pub fn Desk.new(plan: Plan) -> Desk {
+  var desk = Desk { plan, bench: Bench(plan.chamber) }
+  desk.lay_out_step()
+  desk
+}
+
+pub fn Desk.place(self) -> Place {
+  @plan.at(@chosen) else panic("the chosen branch is in the plan")
+}
+
+pub fn Desk.choose(edit self, route: Route) {
+  if route == @chosen or @plan.at(route) is none { return }
+  @chosen = route
+  @lay_out_step()
+}
+
+// Changes the chosen branch, which leaves the way to it as it was.
+pub fn Desk.change(edit self, change: fn(edit Plan, Route) fails Refusal) {
+  var changed = @plan
+  change(edit changed, @chosen)
+  if changed != @plan { @history.record(Version { plan: @plan, chosen: @chosen }) }
+  @plan = changed
+  @lay_out_step()
+}
+
+pub fn Desk.can_undo(self) -> Bool { @bench.can_undo() or @history.can_undo() }
+
+// Work on the tablet is always newer than the plan's last change, so it's taken back first.
+pub fn Desk.undo(edit self) {
+  if @bench.can_undo() { return @bench.undo() }
+  var version = Version { plan: @plan, chosen: @chosen }
+  if not @history.undo(edit version) { return }
+  (@plan, @chosen) = (version.plan, version.chosen)
+  @lay_out_step()
+}
+
+fn Desk.lay_out_step(edit self) {
+  @bench = match @place().branch {
+    :step(step) => Bench.holding(@plan.chamber, step.sphinx, step.question)
+    else => Bench.holding(@plan.chamber, @bench.addressed, none)
+  }
+}

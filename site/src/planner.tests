@@ -1,0 +1,44 @@
+// Steps and readings that the tests of plans share.
+import test_tabs { BrowserTab, css, open_tab }
+import ./player { add, text_of }
+
+pub fn open_plan(chamber: Str) -> BrowserTab {
+  tab = open_tab("/")
+  tab.click(chamber)
+  tab.click("Plan")
+  tab
+}
+
+// A branch is named by its replies, as in "KA/stumped", and the first by "".
+pub fn choose(tab: BrowserTab, branch: Str) { tab.click(css("[data-branch='/{branch}']")) }
+
+pub fn confirm(tab: BrowserTab, sphinx: Str) {
+  tab.click(css(".segmented button", text: sphinx))
+  tab.click("Ask {sphinx} here")
+}
+
+// If I asked you “Is the Sun door safe?”, would you say KA?
+pub fn ask_for_the_door(tab: BrowserTab, sphinx: Str) {
+  if not tab.is_disabled("Clear") { tab.click("Clear") }
+  add(tab, [:would_say, :door])
+  confirm(tab, sphinx)
+}
+
+pub fn put_door(tab: BrowserTab, branch: Str, door: Str) {
+  choose(tab, branch)
+  tab.click("{door} door here")
+}
+
+// `above` is empty, or ends in a slash.
+pub fn put_usual_doors(tab: BrowserTab, above: Str) {
+  put_door(tab, "{above}KA", "Sun")
+  put_door(tab, "{above}ZU", "Moon")
+}
+
+pub fn lines(tab: BrowserTab) -> List<Text> { tab.texts(css(".line")) }
+
+// The coins and the table of a branch.
+pub fn standing_at(tab: BrowserTab, branch: Str) -> Text {
+  choose(tab, branch)
+  text_of(tab, ".purse, .situations h2")
+}

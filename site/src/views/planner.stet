@@ -1,0 +1,59 @@
+// The plan, and the controls for the branch that's chosen.
+import icons { Icon }
+import ../art/doors { DoorMark }
+import ../game
+import ../planning
+import ../rules/plan { max_steps }
+import ../rules/situation { Door }
+import ./branches { Branches, reply_name }
+import ./builder { Builder, UndoButton }
+
+pub view Planner() {
+  <section class="panel plan" aria-label="Your plan">
+    <header>
+      <h2>"Your plan"</h2>
+      <span class="extent muted">
+        "{planning.plan.step_count()} of {max_steps} steps, size {planning.plan.size()}"
+      </span>
+    </header>
+    <Branches key={game.chamber}/>
+  </section>
+  <ChosenBranch/>
+  if game.takes_questions { <Builder/> }
+}
+
+view ChosenBranch() {
+  live replies = planning.chosen.map(reply => reply_name(reply))
+  live notebook = planning.place.notebook
+
+  <section id="branch" class="panel branch" aria-label="The chosen branch" tabindex="-1">
+    <header>
+      <h2>
+        if @replies.is_empty() { "At the start" } else { "After {@replies.join(", ")}" }
+      </h2>
+      <UndoButton/>
+    </header>
+    <p class="standing muted" aria-live="polite">
+      "{@notebook.remaining.size.with_noun("situation remains", "situations remain")}. "
+      if game.takes_questions {
+        "Put a door here, or spend {if @notebook.coins == 1 { "the last coin" } else { "one of {@notebook.coins} coins" }} on a question below."
+      } else {
+        {planning.excuse(:no_coin)}
+      }
+    </p>
+    <div class="row">
+      for door in Door.all {
+        <button
+          class="tone-{door.name}"
+          aria-pressed={planning.place.branch == :door(door)}
+          on.click={planning.set_door(door)}
+        >
+          <DoorMark door={door}/>"{door.title} door here"
+        </button>
+      }
+      <button class="ghost" on.click={planning.empty_branch()}>
+        <Icon name={icons.scissors}/>"Empty this branch"
+      </button>
+    </div>
+  </section>
+}
