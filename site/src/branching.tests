@@ -14,7 +14,7 @@ test "a plan reads as a tree of sentences, with a branch for each reply" {
   expect lines(tab) == [
     "To begin, ask Asha: If I asked you “Is the Sun door safe?”, would you say KA?",
     "If Asha says KA, nothing is planned yet.",
-    "If Asha says ZU, open the Moon door.",
+    "If Asha says ZU, open the Moon door. A proof",
   ]
   expect text_of(tab, ".extent") == "1 of 12 steps, size 2"
 }
@@ -185,7 +185,8 @@ test "each chamber has its own plan, and leaving one doesn't disturb its round" 
   tab.click("Plan")
 
   tab.click("The Gate")
-  expect text_of(tab, ".line, .reading") == "To begin, open the Moon door. | 1 gap left to fill."
+  expect text_of(tab, ".line, .reading")
+    == "To begin, open the Moon door. Loses in 4 of 8 situations | 1 gap left to fill."
   tab.click("Round")
   expect text_of(tab, ".purse, .asked") == "1 coin left | Does KA mean yes?"
   tab.click("The Serpent")

@@ -42,3 +42,11 @@ pub fn standing_at(tab: BrowserTab, branch: Str) -> Text {
   choose(tab, branch)
   text_of(tab, ".purse, .situations h2")
 }
+
+// The chances of ending proved, lucky, lost and unfinished.
+pub fn odds(tab: BrowserTab) -> Text { tab.texts(css(".odds dd")).join(", ") }
+
+pub fn go_to_weakness(tab: BrowserTab) -> Text {
+  tab.click("Go to the first weak branch")
+  text_of(tab, "#branch h2")
+}

@@ -34,3 +34,15 @@ i { font: italic 1.05rem/1.35 var(--font-heading) }
 .reply[data-reply="KA"] { background: var(--foreground); color: var(--ink) }
 .reply[data-reply="ZU"] { background: #5a4fc0; color: #fff }
 .reply[data-reply="stumped"] { background: #763571; color: #fff }
+
+.rating {
+  display: inline-block;
+  padding: 0 0.55rem;
+  border: 1px solid color-mix(in srgb, currentColor 50%, transparent);
+  border-radius: 0.7rem;
+  color: #ff9d9d;
+  font-size: 0.8rem;
+  line-height: 1.3rem;
+}
+
+.rating.proof { color: var(--proof); font-weight: 700 }

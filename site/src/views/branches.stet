@@ -3,7 +3,9 @@ import extra/tree_view { Item }
 import ../art/doors { DoorMark }
 import ../planning
 import ../rules/answers { Reply }
+import ../rules/judgment { losses }
 import ../rules/plan { Place, Route }
+import ../rules/situation { Door }
 import ../rules/wording { sentence }
 
 pub fn reply_name(reply: Reply) -> Str {
@@ -70,12 +72,25 @@ view Line(place: Place) {
       :empty => <span class="unplanned">"nothing is planned yet."</span>
       :door(door) => {
         "open the "
-        <strong class="tone-{door.name}"><DoorMark door={door}/>"{door.title} door"</strong> "."
+        <strong class="tone-{door.name}"><DoorMark door={door}/>"{door.title} door"</strong> ". "
+        <Rating place={place} door={door}/>
       }
       :step(step) => {
         "ask " <strong class="tone-{step.sphinx.name}">{step.sphinx.title}</strong> ": "
         <i>{sentence(step.question)}</i>
       }
+    }
+  </span>
+}
+
+view Rating(place: Place, door: Door) {
+  live lost = losses(place, door)
+
+  <span class="rating" class.proof={@lost == 0}>
+    if @lost == 0 {
+      "A proof"
+    } else {
+      "Loses in {@lost} of {place.notebook.remaining.size.with_noun("situation", "situations")}"
     }
   </span>
 }

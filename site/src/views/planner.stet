@@ -7,6 +7,7 @@ import ../rules/plan { max_steps }
 import ../rules/situation { Door }
 import ./branches { Branches, reply_name }
 import ./builder { Builder, UndoButton }
+import ./odds { Odds }
 
 pub view Planner() {
   <section class="panel plan" aria-label="Your plan">
@@ -16,6 +17,7 @@ pub view Planner() {
         "{planning.plan.step_count()} of {max_steps} steps, size {planning.plan.size()}"
       </span>
     </header>
+    <Odds/>
     <Branches key={game.chamber}/>
   </section>
   <ChosenBranch/>
