@@ -4,6 +4,7 @@ import widgets/toasts
 import widgets/tooltips
 import ./game
 import ./planning { Mode }
+import ./plans
 import ./seals
 import ./rules/notebook { Notebook }
 import ./rules/plan { Plan }
@@ -23,8 +24,8 @@ claim never uses Round.new except [Round.deal]
 claim never uses Notebook.new except [Round.deal, Plan.start]
 claim never uses Round.ask except [Round.toss_and_ask]
 
-// Only a proof earns a seal. `award` takes nothing less, and nothing else is ever saved.
-claim never uses Storage.set except [seals.award]
+// Only a proof earns a seal. `award` takes nothing less, and all else that's saved is a plan.
+claim never uses Storage.set except [seals.award, plans.save]
 
 view Page() {
   <div class="page">

@@ -39,6 +39,16 @@ pub fn Desk.change(edit self, change: fn(edit Plan, Route) fails Refusal) {
   @lay_out_step()
 }
 
+// Another tab has changed the plan, and Undo mustn't erase its work. A question that's being built
+// here stays, unless its own branch has changed.
+pub fn Desk.take_in(edit self, plan: Plan) {
+  (was, now) = (@place().branch, plan.at(@chosen)?.branch)
+  @history.clear()
+  @plan = plan
+  if now is none { @chosen = [] }
+  if now != was { @lay_out_step() }
+}
+
 pub fn Desk.can_undo(self) -> Bool { @bench.can_undo() or @history.can_undo() }
 
 // Work on the tablet is always newer than the plan's last change, so it's taken back first.

@@ -1,8 +1,10 @@
 // The state of each chamber's plan. Nothing here can read or change a round.
+import storage
 import widgets/toasts
 import ./bench { Bench }
 import ./desk { Desk }
 import ./game
+import ./plans
 import ./rules/chambers { Chamber }
 import ./rules/plan { Plan, Refusal, Route, max_steps }
 import ./rules/situation { Door }
@@ -14,7 +16,13 @@ pub table Mode | title: Str {
 
 pub var mode = Mode.round
 
-var desks = Chamber.all.map(chamber => Desk(Plan(chamber)))
+// What the browser was last known to hold, which tells another tab's change from one that this tab
+// couldn't save.
+var saved = Chamber.all.map(chamber => plans.load(chamber))
+
+var desks = @saved.map(plan => Desk(plan))
+
+live other_tabs = storage.watch(plans.key_prefix, on.outside_change: take_in_changes())
 
 pub live is_on = @mode == :plan
 pub live desk = @desks[Int(game.chamber)]
@@ -45,10 +53,32 @@ pub fn set_step() {
   change_plan((edit changed, route) => changed.set_step(route, sphinx, question))
 }
 
-pub fn undo_change() { @desks[Int(game.chamber)].undo() }
+pub fn undo_change() {
+  @desks[Int(game.chamber)].undo()
+  keep()
+}
 
 fn change_plan(change: fn(edit Plan, Route) fails Refusal) {
   @desks[Int(game.chamber)].change(change) catch refusal { toasts.show(excuse(refusal)) }
+  keep()
+}
+
+fn keep() {
+  if @plan == @saved[Int(@plan.chamber)] { return }
+  if plans.save(@plan) {
+    @saved[Int(@plan.chamber)] = @plan
+  } else {
+    toasts.show("Your browser wouldn’t keep this plan, so it won’t outlast a reload.")
+  }
+}
+
+fn take_in_changes() {
+  for chamber in Chamber.all {
+    found = plans.load(chamber)
+    if found == @saved[Int(chamber)] { continue }
+    @desks[Int(chamber)].take_in(found)
+    @saved[Int(chamber)] = found
+  }
 }
 
 pub table excuse(refusal: Refusal) -> Text {
