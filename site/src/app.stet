@@ -24,8 +24,9 @@ claim never uses Round.new except [Round.deal]
 claim never uses Notebook.new except [Round.deal, Plan.start]
 claim never uses Round.ask except [Round.toss_and_ask]
 
-// Only a proof earns a seal. `award` takes nothing less, and all else that's saved is a plan.
-claim never uses Storage.set except [seals.award, plans.save]
+// Only a proof earns a seal, and only a sure plan earns gold. `award` and `award_gold` take nothing
+// less, and all else that's saved is a plan.
+claim never uses Storage.set except [seals.award, seals.award_gold, plans.save]
 
 view Page() {
   <div class="page">

@@ -19,6 +19,7 @@ test "the Mirrors' plan goes from unfinished to lost to sure" {
   put_usual_doors(tab, "")
   expect odds(tab) == "1, 0, 0, 0" and tab.count(css(".sure")) == 1
   expect not tab.is_visible("Go to the first weak branch")
+  expect text_of(tab, ".gilded, .record") == "II | Gold seal. Smallest sure plan: 2 pieces."
 }
 
 test "in the Silence, the usual question proves only the Sun door" {
@@ -60,6 +61,7 @@ test "the Treasury's plan is mended a step at a time" {
   expect odds(tab) == "1, 0, 0, 0" and text_of(tab, ".extent") == "3 of 12 steps, size 6"
   tab.click("Empty this branch")
   expect odds(tab) == "1/2, 0, 0, 1/2"
+  expect text_of(tab, ".gilded, .record") == "V | Gold seal. Smallest sure plan: 6 pieces."
 }
 
 test "a stumped branch goes when it can't come, and one Undo brings it back" {

@@ -5,7 +5,9 @@ import ./bench { Bench }
 import ./desk { Desk }
 import ./game
 import ./plans
+import ./seals
 import ./rules/chambers { Chamber }
+import ./rules/judgment { is_sure }
 import ./rules/plan { Plan, Refusal, Route, max_steps }
 import ./rules/situation { Door }
 
@@ -63,7 +65,17 @@ fn change_plan(change: fn(edit Plan, Route) fails Refusal) {
   keep()
 }
 
+fn gild(plan: Plan) {
+  if is_sure(plan) { seals.award_gold(plan) }
+}
+
+// A browser that was nearly full may have kept a sure plan, and not its seal.
+task gild_saved_plans {
+  for plan in copy @saved { gild(plan) }
+}
+
 fn keep() {
+  gild(@plan)
   if @plan == @saved[Int(@plan.chamber)] { return }
   if plans.save(@plan) {
     @saved[Int(@plan.chamber)] = @plan

@@ -51,6 +51,7 @@ test "a saved plan that's unreadable or breaks a rule is dropped, and costs noth
   asked = Step { sphinx: :asha, question: own_answer }
   tab = open_blank_tab()
   tab.store(:local, "seals", `{"chambers":["mirrors"]}`)
+  tab.store(:local, "gold", `{"smallest":[["serpent",7]]}`)
   tab.store(:local, "plan/gate", `{"root":{"door":"moon"}}`)
   for damaged in [
     "",
@@ -71,9 +72,9 @@ test "a saved plan that's unreadable or breaks a rule is dropped, and costs noth
     tab.store(:local, "plan/serpent", damaged)
     tab.visit("/")
     tab.click("Plan")
-    expect text_of(tab, ".sealed, .line strong") == "II | Moon door"
-    tab.click("The Serpent")
-    expect lines(tab) == [unplanned]
+    expect text_of(tab, ".sealed, .line strong") == "II | VII | Moon door"
+    tab.click("The Serpent, gold seal")
+    expect lines(tab) == [unplanned] and text_of(tab, ".record").ends_with(" 7 pieces.")
   }
 }
 

@@ -1,5 +1,6 @@
 // How a plan would fare, over every deal and every way that the sphinxes' picks could fall.
 import ./answers { choice_of }
+import ./chambers { Chamber }
 import ./fraction { Fraction }
 import ./plan { Branch, Place, Plan, Route }
 import ./situation { Door, Situation, Word, agreed_door, count_safe }
@@ -64,3 +65,10 @@ pub fn first_weakness(plan: Plan) -> Route? {
 }
 
 pub fn is_sure(plan: Plan) -> Bool { first_weakness(plan) is none }
+
+// A sure plan gives its own chamber a record, or lowers the one that it has.
+pub fn add_record(plan: Plan, edit smallest: Map<Chamber, Int>) {
+  proved require is_sure(plan)
+
+  smallest[plan.chamber] = min(plan.size(), smallest.get(plan.chamber) else plan.size())
+}

@@ -1,5 +1,4 @@
 import ./advice { next_move }
-import ./chambers { Chamber }
 import ./round { Round }
 import ./samples { Edit, ask_for_the_door, ka, nested_sun, nested_whim, own_answer, zu }
 

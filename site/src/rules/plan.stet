@@ -34,7 +34,8 @@ pub type Plan { pub readonly chamber: Chamber, pub readonly root: Branch }
 
 pub fn Plan.new(chamber: Chamber) -> Plan { Plan { chamber, root: :empty } }
 
-// Takes back a plan that has been saved. Returns none if it breaks any rule of this chamber's plans.
+// Takes back a plan that has been saved. Returns none if it breaks any rule of this chamber's
+// plans.
 pub fn Plan.restored(chamber: Chamber, root: Branch) -> Plan? {
   if root.steps().size > max_steps { return none }
   kept = pruned(root, Plan(chamber).start()) catch _ { return none }

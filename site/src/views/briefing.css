@@ -24,3 +24,7 @@
 
 .inscription small { color: #d9bfa6; font-size: 0.7rem; letter-spacing: 0.12em; text-transform: uppercase }
 .inscription q { color: #ffe19a; font: 600 1.2rem/1.35 var(--font-heading); quotes: none; text-wrap: balance }
+
+.record { display: flex; align-items: center; gap: 0.45rem }
+.record strong, .record :global(svg) { color: var(--gold) }
+.record :global(svg) { fill: currentColor }

@@ -1,6 +1,8 @@
 // What the player has to go on in this chamber.
+import icons { Icon }
 import ../game
 import ../planning
+import ../seals
 import ./hints { Hints }
 
 pub view Briefing() {
@@ -16,6 +18,15 @@ pub view Briefing() {
     <p class="inscription">
       <small>"Carved here, and true"</small> <q>{game.chamber.inscription()}</q>
     </p>
+    if seals.records.get(game.chamber) is some(record) {
+      <p class="record">
+        <Icon name={icons.crown}/>
+        <span>
+          <strong>"Gold seal."</strong>
+          " Smallest sure plan: {record.with_noun("piece", "pieces")}."
+        </span>
+      </p>
+    }
     if planning.is_on or (game.takes_questions and not game.is_settled) { <Hints/> }
   </section>
 }

@@ -1,4 +1,6 @@
-// A tab for each chamber, with a seal on those that have been proved.
+// A tab for each chamber, with a seal on those that have been proved, and a gold one for a sure
+// plan.
+import icons { Icon }
 import widgets/tabs
 import ../game
 import ../rules/chambers { Chamber }
@@ -19,10 +21,19 @@ pub view Corridor() {
 
 view Medallion(chamber: Chamber) {
   live is_sealed = not seals.unsealed.has(chamber)
-  live name = if @is_sealed { "{chamber.title}, proved" } else { "{chamber.title}" }
+  live is_gilded = seals.records.has(chamber)
+  live name = chamber.title
+    + if @is_gilded { ", gold seal" } else if @is_sealed { ", proved" } else { "" }
 
-  <span class="medallion" class.sealed={@is_sealed} data-tip={@name} aria-hidden="true">
+  <span
+    class="medallion"
+    class.sealed={@is_sealed}
+    class.gilded={@is_gilded}
+    data-tip={@name}
+    aria-hidden="true"
+  >
     {chamber.numeral}
+    if @is_gilded { <Icon name={icons.crown}/> }
   </span>
   <span class="sr-only">{@name}</span>
 }

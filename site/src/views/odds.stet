@@ -19,7 +19,10 @@ pub view Odds() {
     <div class="bar" aria-hidden="true">
       for fate in Fate.all {
         chance = @odds.of(fate)
-        <span class="fate-{fate.name}" style.width="{100.0 * F64(chance.top) / F64(chance.bottom)}%"></span>
+        <span
+          class="fate-{fate.name}"
+          style.width="{100.0 * F64(chance.top) / F64(chance.bottom)}%"
+        ></span>
       }
     </div>
   </div>
@@ -40,7 +43,9 @@ view Finding() {
         <Icon name={icons.locate_fixed}/>"Go to the first weak branch"
       </button>
     } else {
-      <p class="sure"><Icon name={icons.star}/>"This plan is sure: it ends in a proof whatever the deal."</p>
+      <p class="sure">
+        <Icon name={icons.crown}/>"This plan is sure: it ends in a proof whatever the deal."
+      </p>
     }
   </div>
 }
