@@ -40,7 +40,7 @@ test "a door that's opened blind is luck or a loss, and each deal is new" {
 test "the rules open and close" {
   tab = open_tab("/")
   tab.click("Rules")
-  expect tab.is_visible("Stumping a sphinx")
+  expect tab.is_visible("Stumping a sphinx") and tab.is_visible("Writing a plan")
   tab.click("Back to the sphinxes")
   expect not tab.is_visible("Stumping a sphinx")
 }
@@ -49,4 +49,14 @@ test "clicking at random breaks nothing" {
   set_time_limit(120s)
   tab = open_tab("/")
   tab.run_random_steps(150)
+}
+
+test "clicking at random in a plan breaks nothing" {
+  set_time_limit(120s)
+  tab = open_tab("/")
+  for _ in 0..4 {
+    tab.reload()
+    tab.click("Plan")
+    tab.run_random_steps(25)
+  }
 }

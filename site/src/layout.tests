@@ -1,4 +1,5 @@
 import test_tabs { css, open_tab }
+import ./planner { choose, open_plan }
 import ./player { add }
 import ./rules/pieces { Piece }
 
@@ -14,5 +15,27 @@ test "the whole table fits on a phone, and the deepest question doesn't widen th
     expect not tab.overflows_horizontally(css("html"))
     (panel, last) = (tab.bounding_box(css(".situations")), tab.bounding_box(css("th:last-child")))
     expect last.x + last.width <= panel.x + panel.width
+  }
+}
+
+test "the deepest plan fits on a phone, and no line of it runs into the next" {
+  set_time_limit(120s)
+  tab = open_plan("The Great Hall")
+  add(tab, [:own_answer, :denial, :denial])
+  for depth in 1..=12 {
+    tab.click("Ask Asha here")
+    choose(tab, List.filled(depth, "stumped").join("/"))
+    tab.click("Reuse question 1")
+  }
+
+  tab.click("Moon door here")
+  for width in [320, 375, 768, 1100] {
+    tab.resize(width, 4000)
+    expect not tab.overflows_horizontally(css("html"))
+    (panel, boxes) = (tab.bounding_box(css(".plan")), tab.bounding_boxes(css(".line")))
+    expect boxes.size == 15 and boxes.all(box => box.x + box.width <= panel.x + panel.width)
+    for index in 1..boxes.size {
+      expect boxes[index - 1].y + boxes[index - 1].height <= boxes[index].y
+    }
   }
 }

@@ -1,6 +1,7 @@
 // The rules, in a dialog.
 import icons { Icon }
 import widgets/dialog
+import ../rules/plan { max_steps }
 
 pub view Help() {
   var is_open = false
@@ -38,7 +39,19 @@ view Rules() {
   </Rule>
   <Rule title="Proof or luck">
     "Click a door to end the game. It’s proof only if that door is safe in every situation that "
-    "remains, and only proof earns a chamber’s seal."
+    "remains, and only proof wins a round the chamber’s seal."
+  </Rule>
+  <Rule title="Writing a plan">
+    "Under Plan there’s no deal: you say what you’d do after every reply. Choose a branch, and put "
+    "a door or a question there. A question is a step, and has a branch for each reply that could "
+    "come. KA and ZU cost a coin, a stump is free, and a plan holds up to {max_steps} steps. Changing a "
+    "step keeps what’s under each reply that can still come. Your round waits as you left it."
+  </Rule>
+  <Rule title="Gold seals">
+    "A plan is judged over every deal and every random pick. If its chance of proof is 1, it’s "
+    "sure, and earns a gold seal, which no round can. Its size is the total of the pieces in its "
+    "questions, and the chamber remembers your smallest. Your browser keeps plans and seals, but "
+    "not a round."
   </Rule>
 }
 

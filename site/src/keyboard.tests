@@ -1,0 +1,73 @@
+import test_tabs { BrowserTab, css, open_tab }
+import ./planner { ask_for_the_door, choose, go_to_weakness, lines, odds, open_plan }
+import ./player { text_of }
+
+with test_tabs
+
+// Presses Tab, or Shift and Tab, until something has the focus.
+fn reach(tab: BrowserTab, target: Str, keys: Str = "tab") {
+  for _ in 0..40 {
+    if tab.is_focused(target) { return }
+    tab.press(keys)
+  }
+
+  expect tab.is_focused(target)
+}
+
+fn use(tab: BrowserTab, target: Str, keys: Str = "tab") {
+  reach(tab, target, keys: keys)
+  tab.press("enter")
+}
+
+test "a sure plan can be written with the keyboard alone" {
+  set_time_limit(120s)
+  tab = open_tab("/")
+  reach(tab, "Round")
+  tab.press("right")
+  for control in ["a door is safe", "what would she say if asked", "Ask Asha here"] {
+    use(tab, control)
+  }
+
+  reach(tab, css("[role=tree]"), keys: "shift+tab")
+  for key in ["end", "enter"] { tab.press(key) }
+  expect text_of(tab, "#branch h2") == "After ZU"
+  use(tab, "Moon door here")
+  use(tab, "Go to the first weak branch", keys: "shift+tab")
+  use(tab, "Sun door here")
+  expect odds(tab) == "1, 0, 0, 0" and tab.is_focused("Sun door here")
+  use(tab, "Undo", keys: "shift+tab")
+  expect odds(tab) == "1/2, 0, 0, 1/2"
+}
+
+test "a step that's folded away opens again for its weak branch, or for a change" {
+  tab = open_plan("The Gate")
+  ask_for_the_door(tab, "Asha")
+  tab.press_in(css("[role=tree]"), "left")
+  expect lines(tab).size == 1
+  expect go_to_weakness(tab) == "After KA" and lines(tab).size == 3
+
+  choose(tab, "")
+  tab.press_in(css("[role=tree]"), "left")
+  expect lines(tab).size == 1
+  ask_for_the_door(tab, "Bast")
+  expect lines(tab).size == 3
+}
+
+test "choosing a branch with no coin during a drag leaves nothing in the hand" {
+  tab = open_plan("The Mirrors")
+  tab.resize(1366, 1200)
+  ask_for_the_door(tab, "Asha")
+  planned = lines(tab)
+  tab.point_at("not", 10.0, 10.0)
+  tab.pointer_down()
+  if each(false, true) { tab.point_at(css(".tablet"), 10.0, 10.0) }
+  tab.press_in("Go to the first weak branch", "enter")
+  tab.point_at(css("h1"), 10.0, 10.0)
+  tab.pointer_up()
+  expect lines(tab) == planned
+
+  tab.click("Round")
+  expect tab.count(css(".held, .block")) == 0
+  tab.drag("a word means yes", "Gap 1")
+  expect text_of(tab, ".held, .reading") == "Does KA mean yes?"
+}
