@@ -4,6 +4,7 @@ import ./chambers { Chamber }
 import ./fraction { Fraction }
 import ./plan { Branch, Place, Plan, Route }
 import ./situation { Door, Situation, Word, agreed_door, count_safe }
+import ./strategy { is_airtight }
 
 pub table Fate | title: Str {
   proved       | "Proved"
@@ -51,20 +52,16 @@ pub fn losses(place: Place, door: Door) -> Int {
   count_safe(place.notebook.remaining, door.other())
 }
 
-fn is_weak(place: Place) -> Bool {
-  match place.branch {
-    :empty => true
-    :door(door) => losses(place, door) > 0
-    :step(_) => false
-  }
-}
-
 // The first branch in reading order that's empty or holds an unproved door.
 pub fn first_weakness(plan: Plan) -> Route? {
-  plan.places().first_where(place => is_weak(place))?.route
+  plan.places().first_where(place => place.is_weak())?.route
 }
 
-pub fn is_sure(plan: Plan) -> Bool { first_weakness(plan) is none }
+pub fn is_sure(plan: Plan) -> Bool {
+  claim result == is_airtight(plan.root, plan.chamber.situations())
+
+  first_weakness(plan) is none
+}
 
 // A sure plan gives its own chamber a record, or lowers the one that it has.
 pub fn add_record(plan: Plan, edit smallest: Map<Chamber, Int>) {

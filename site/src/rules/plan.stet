@@ -1,12 +1,12 @@
 // What a player would do after every reply that could come. A plan has no deal.
-import ./answers { Reply, all_replies }
+import ./answers { Reply }
 import ./chambers { Chamber }
 import ./draft { Draft }
-import ./forecast { outcomes }
 import ./notebook { Exchange, Notebook }
 import ./pieces { offers_all }
 import ./question { Question }
-import ./situation { Door, Sphinx }
+import ./situation { Door, Sphinx, agreed_door }
+import ./strategy { is_airtight, is_lawful, steps_in }
 import ./tablet { max_pieces }
 
 pub const max_steps = 12
@@ -31,12 +31,21 @@ pub data Place { route: Route, branch: Branch, notebook: Notebook }
 pub type Refusal = no_such_branch | no_coin | too_many_steps | unfit_question
 
 pub type Plan { pub readonly chamber: Chamber, pub readonly root: Branch }
+  claim is_lawful(@root, @chamber, @chamber.situations(), @chamber.coins)
+  claim steps_in(@root) <= 12
+  claim every method {
+    @chamber == old @chamber and if fails { identical(self, old self) }
+  }
 
 pub fn Plan.new(chamber: Chamber) -> Plan { Plan { chamber, root: :empty } }
 
 // Takes back a plan that has been saved. Returns none if it breaks any rule of this chamber's
 // plans.
 pub fn Plan.restored(chamber: Chamber, root: Branch) -> Plan? {
+  claim (result is not none)
+    == (is_lawful(root, chamber, chamber.situations(), chamber.coins) and steps_in(root) <= 12)
+  claim if result is some(plan) { plan.chamber == chamber and plan.root == root }
+
   if root.steps().size > max_steps { return none }
   kept = pruned(root, Plan(chamber).start()) catch _ { return none }
   if kept == root { Plan { chamber, root } } else { none }
@@ -46,7 +55,14 @@ pub fn Plan.restored(chamber: Chamber, root: Branch) -> Plan? {
 pub fn Plan.start(self) -> Notebook { Notebook(@chamber) }
 
 // Every branch in reading order, each before those that are under it.
-pub fn Plan.places(self) -> List<Place> { places_from([], @root, @start()) }
+pub fn Plan.places(self) -> List<Place> {
+  claim result.any(place => place.is_weak()) == not is_airtight(@root, @chamber.situations())
+  claim every place in result {
+    not place.notebook.remaining.is_empty() and place.notebook.chamber == @chamber
+  }
+
+  places_from(@root, @start())
+}
 
 pub fn Plan.at(self, route: [Reply]) -> Place? {
   @places().first_where(place => place.route == route)
@@ -69,14 +85,23 @@ pub fn Plan.set_step(edit self, route: [Reply], sphinx: Sphinx, question: Questi
     else => Step { sphinx, question }
   }
 
-  @put(route, pruned(:step(step), place.notebook))
+  @put(route, :step(step))
 }
 
 fn Plan.put(edit self, route: [Reply], branch: Branch) {
   if @at(route) is none { fail Refusal.no_such_branch }
-  root = @root.replaced(route, branch)
+  root = pruned(@root.replaced(route, branch), @start())
   if root.steps().size > max_steps { fail Refusal.too_many_steps }
   @root = root
+}
+
+// Whether it's empty, or holds a door that isn't proved.
+pub fn Place.is_weak(self) -> Bool {
+  match @branch {
+    :empty => true
+    :door(door) => agreed_door(@notebook.remaining) != door
+    :step(_) => false
+  }
 }
 
 pub fn Step.under(self, reply: Reply) -> read Branch {
@@ -94,8 +119,10 @@ pub fn Step.exchange(self, reply: Reply) -> Exchange {
 fn pieces_in(question: Question) -> Int { Draft.of(question).spots().size }
 
 fn Branch.steps(self) -> List<Step> {
+  claim result.size == steps_in(self)
+
   :step(step) = self else return []
-  [step] + all_replies.flat_map(reply => step.under(reply).steps())
+  [step] + step.if_ka.steps() + step.if_zu.steps() + step.if_stumped.steps()
 }
 
 fn Branch.replaced(self, route: [Reply], replacement: Branch) -> Branch {
@@ -109,21 +136,34 @@ fn Branch.replaced(self, route: [Reply], replacement: Branch) -> Branch {
   })
 }
 
-fn places_from(route: Route, branch: Branch, notebook: Notebook) -> List<Place> {
-  var found = [Place { route, branch, notebook }].list()
-  :step(step) = branch else return found
-  for outcome in outcomes(notebook, step.sphinx, step.question) {
-    reply = outcome.reply
-    after = notebook.after(step.exchange(reply))
-    found += places_from(copy route + [reply], step.under(reply), after)
+fn places_from(branch: Branch, notebook: Notebook) -> List<Place> {
+  proved require is_lawful(branch, notebook.chamber, notebook.remaining, notebook.coins)
+  claim result.any(place => place.is_weak()) == not is_airtight(branch, notebook.remaining)
+  claim every place in result {
+    not place.notebook.remaining.is_empty() and place.notebook.chamber == notebook.chamber
   }
 
-  found
+  if notebook.remaining.is_empty() { return [] }
+  here = Place { route: notebook.exchanges.map(exchange => exchange.reply), branch, notebook }
+  :step(step) = branch else return [here]
+  [here]
+    + places_from(step.if_ka, notebook.after(step.exchange(:says(:ka))))
+    + places_from(step.if_zu, notebook.after(step.exchange(:says(:zu))))
+    + places_from(step.if_stumped, notebook.after(step.exchange(:stumped)))
 }
 
 // Drops what's under each reply that can't come, at every depth. Fails at a step that a round or
 // its tablet would refuse.
 fn pruned(branch: Branch, notebook: Notebook) -> Branch {
+  claim if succeeds {
+    is_lawful(result, notebook.chamber, notebook.remaining, notebook.coins)
+  }
+
+  claim if is_lawful(branch, notebook.chamber, notebook.remaining, notebook.coins) {
+    succeeds and result == branch
+  }
+
+  if notebook.remaining.is_empty() { return :empty }
   :step(step) = branch else return copy branch
   if notebook.coins == 0 { fail Refusal.no_coin }
   if pieces_in(step.question) > max_pieces
@@ -133,13 +173,8 @@ fn pruned(branch: Branch, notebook: Notebook) -> Branch {
 
   :step(Step {
     ..step,
-    if_ka: pruned_under(step, :says(:ka), notebook),
-    if_zu: pruned_under(step, :says(:zu), notebook),
-    if_stumped: pruned_under(step, :stumped, notebook),
+    if_ka: pruned(step.if_ka, notebook.after(step.exchange(:says(:ka)))),
+    if_zu: pruned(step.if_zu, notebook.after(step.exchange(:says(:zu)))),
+    if_stumped: pruned(step.if_stumped, notebook.after(step.exchange(:stumped))),
   })
-}
-
-fn pruned_under(step: Step, reply: Reply, notebook: Notebook) -> Branch {
-  after = notebook.after(step.exchange(reply))
-  if after.remaining.is_empty() { :empty } else { pruned(step.under(reply), after) }
 }

@@ -1,4 +1,4 @@
-import ./answers { choice_of }
+import ./answers { all_replies, choice_of }
 import ./samples { Edit, ask_for_the_door, ka, nested_sun, nested_whim, own_answer, zu }
 
 // Each branch in reading order, as its replies, what it holds, and its situations and coins.

@@ -1,0 +1,54 @@
+// What makes a plan lawful. This is the definition that the claims about plans go by, and it never
+// runs.
+import ./answers { Reply }
+import ./chambers { Chamber }
+import ./draft { Draft, piece_count }
+import ./notebook { Exchange }
+import ./pieces { has_struck_out_piece }
+import ./plan { Branch, Step }
+import ./situation { Situation }
+
+pub spec fn left_after(remaining: [Situation], step: Step, reply: Reply) -> [Situation] {
+  remaining.filter(
+    situation => Exchange { sphinx: step.sphinx, question: step.question, reply }.fits(situation)
+  )
+}
+
+// Nothing is under a reply that can't come, and each step has a coin and a question that the
+// chamber's tablet would take.
+pub spec fn is_lawful(
+  branch: Branch,
+  chamber: Chamber,
+  remaining: [Situation],
+  coins: Int,
+) -> Bool {
+  match branch {
+    :empty => true
+    :door(_) => not remaining.is_empty()
+    :step(step) => not remaining.is_empty()
+      and coins > 0
+      and piece_count(Draft.of(step.question)) <= 16
+      and not has_struck_out_piece(step.question, chamber)
+      and is_lawful(step.if_ka, chamber, left_after(remaining, step, :says(:ka)), coins - 1)
+      and is_lawful(step.if_zu, chamber, left_after(remaining, step, :says(:zu)), coins - 1)
+      and is_lawful(step.if_stumped, chamber, left_after(remaining, step, :stumped), coins)
+  }
+}
+
+pub spec fn steps_in(branch: Branch) -> Int {
+  claim result >= 0
+
+  :step(step) = branch else return 0
+  1 + steps_in(step.if_ka) + steps_in(step.if_zu) + steps_in(step.if_stumped)
+}
+
+// Every way through that can come ends at a door that's safe in all the situations left there.
+pub spec fn is_airtight(branch: Branch, remaining: [Situation]) -> Bool {
+  remaining.is_empty() or match branch {
+    :empty => false
+    :door(door) => every situation in remaining { situation.safe == door }
+    :step(step) => is_airtight(step.if_ka, left_after(remaining, step, :says(:ka)))
+      and is_airtight(step.if_zu, left_after(remaining, step, :says(:zu)))
+      and is_airtight(step.if_stumped, left_after(remaining, step, :stumped))
+  }
+}
