@@ -15,6 +15,9 @@ pub fn load(chamber: Chamber) -> Plan { saved_for(chamber) else Plan(chamber) }
 
 // Returns false if the browser wouldn't keep it.
 pub fn save(plan: Plan) -> Bool {
+  // It can't overwrite a seal, a record or another chamber's plan.
+  claim before Storage.set(_, key, _) { key == "plan/" + plan.chamber.name }
+
   text = json.encode_deep(SavedPlan { root: plan.root }) catch _ { panic("no plan is that deep") }
   Storage.set(:local, key_prefix + plan.chamber.name, text)
 }

@@ -4,9 +4,24 @@ pub data Fraction { top: Int, bottom: Int }
 
 pub fn Fraction.of(part: Int, whole: Int) -> Fraction {
   require 0 <= part <= whole and whole > 0
+  claim result.bottom > 0 and result.top * whole == part * result.bottom
+  claim every factor in 2..=result.bottom {
+    result.top % factor != 0 or result.bottom % factor != 0
+  }
+
+  claim (result == Fraction { top: 1, bottom: 1 }) == (part == whole)
 
   common = part.gcd(whole)
-  Fraction { top: part / common, bottom: whole / common }
+  (top, bottom) = (part / common, whole / common)
+  prove every factor in 2..=bottom { top % factor != 0 or bottom % factor != 0 } by {
+    if top % factor == 0 and bottom % factor == 0 {
+      division_is_unique(part, common * factor, top / factor, 0)
+      division_is_unique(whole, common * factor, bottom / factor, 0)
+      prove common % (common * factor) == 0
+    }
+  }
+
+  Fraction { top, bottom }
 }
 
 pub fn Fraction.text(self) -> Text {

@@ -1,10 +1,10 @@
 // How a plan would fare, over every deal and every way that the sphinxes' picks could fall.
 import ./answers { choice_of }
-import ./chambers { Chamber }
+import ./chambers { Chamber, the_inscription_leaves_a_puzzle }
 import ./fraction { Fraction }
 import ./plan { Branch, Place, Plan, Route }
 import ./situation { Door, Situation, Word, agreed_door, count_safe }
-import ./strategy { is_airtight }
+import ./strategy { fate_in, is_airtight }
 
 pub table Fate | title: Str {
   proved       | "Proved"
@@ -18,21 +18,75 @@ pub table Fate | title: Str {
 // need one.
 pub data Deal { truth: Situation, tosses: Int }
 
-// How many of a plan's equally likely deals end in each way.
+// Each of a chamber's deals is here once, and they're all equally likely.
+pub fn all_deals(chamber: Chamber) -> List<Deal> {
+  claim every deal: Deal {
+    result.has(deal) == (chamber.admits(deal.truth) and 0 <= deal.tosses < pow2(chamber.coins))
+  }
+
+  claim result.all_distinct(deal => deal)
+
+  situations = chamber.situations()
+  var deals = List<Deal>()
+  for index, truth in situations {
+    invariant deals.all_distinct(deal => deal)
+    invariant every deal: Deal {
+      deals.has(deal)
+        == (situations[..index].has(deal.truth) and 0 <= deal.tosses < pow2(chamber.coins))
+    }
+
+    spec earlier = deals
+    prove not situations[..index].has(truth)
+    for tosses in 0..(1 << chamber.coins) {
+      invariant deals.all_distinct(deal => deal)
+      invariant every deal: Deal {
+        deals.has(deal)
+          == (earlier.has(deal) or (deal.truth == truth and 0 <= deal.tosses < tosses))
+      }
+
+      prove not deals.has(Deal { truth, tosses })
+      deals.push(Deal { truth, tosses })
+    }
+  }
+
+  deals
+}
+
+// How a plan ends in each deal.
+pub spec fn fates_for(plan: Plan) -> [Fate] {
+  all_deals(plan.chamber)
+    .map(deal => fate_in(plan.root, plan.chamber.situations(), deal.truth, deal.tosses))
+}
+
 pub type Chances { fates: List<Fate> }
 
 pub fn chances(plan: Plan) -> Chances {
+  claim result.fates == fates_for(plan)
+
   situations = plan.chamber.situations()
-  runs = 1 << plan.chamber.coins
-  deals = situations.flat_map(truth => List.filled_by(runs, tosses => Deal { truth, tosses }))
-  Chances { fates: deals.map(deal => fate_of(plan.root, situations, deal)) }
+  Chances { fates: all_deals(plan.chamber).map(deal => fate_of(plan.root, situations, deal)) }
 }
 
 pub fn Chances.of(self, fate: Fate) -> Fraction {
   Fraction.of(@fates.count(other => other == fate), @fates.size)
 }
 
+// Each chance is the share of the deals that end that way, and every deal is in just one share.
+pub proof fn the_chances_are_exact_and_add_up_to_one(plan: Plan, fate: Fate) {
+  spec fates = fates_for(plan)
+  spec chance = chances(plan).of(fate)
+  claim fates.size > 0
+    and chance.top * fates.size == fates.count(other => other == fate) * chance.bottom
+  claim Fate.all.sum(counted => fates.count(other => other == counted)) == fates.size
+
+  the_inscription_leaves_a_puzzle(plan.chamber, :sun, :ka)
+  prove all_deals(plan.chamber).has(Deal { truth: plan.chamber.situations()[0], tosses: 0 })
+}
+
 fn fate_of(branch: Branch, remaining: [Situation], deal: Deal) -> Fate {
+  proved require remaining.has(deal.truth)
+  claim result == fate_in(branch, remaining, deal.truth, deal.tosses)
+
   match branch {
     :empty => :unfinished
     :door(door) if door != deal.truth.safe => :lost
@@ -49,6 +103,8 @@ fn fate_of(branch: Branch, remaining: [Situation], deal: Deal) -> Fate {
 
 // The number of situations left at a place in which a door loses. If there are none, it's a proof.
 pub fn losses(place: Place, door: Door) -> Int {
+  claim result == place.notebook.remaining.count(situation => situation.safe != door)
+
   count_safe(place.notebook.remaining, door.other())
 }
 
@@ -66,6 +122,16 @@ pub fn is_sure(plan: Plan) -> Bool {
 // A sure plan gives its own chamber a record, or lowers the one that it has.
 pub fn add_record(plan: Plan, edit smallest: Map<Chamber, Int>) {
   proved require is_sure(plan)
+  claim smallest.get(plan.chamber) is some(record)
+    and record <= plan.size()
+    and (record == plan.size() or record == (old smallest).get(plan.chamber))
+  claim every chamber, record in old smallest {
+    smallest.get(chamber) is some(now) and now <= record
+  }
+
+  claim every chamber: Chamber {
+    chamber == plan.chamber or smallest.get(chamber) == (old smallest).get(chamber)
+  }
 
   smallest[plan.chamber] = min(plan.size(), smallest.get(plan.chamber) else plan.size())
 }

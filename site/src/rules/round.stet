@@ -53,6 +53,9 @@ pub fn Round.deal(chamber: Chamber) -> Round {
   Round(chamber, situations[Random.below(situations.size)])
 }
 
+// This is for claims alone, so it can't tell the page anything.
+pub spec fn Round.was_dealt(self, situation: Situation) -> Bool { @truth == situation }
+
 pub fn Round.takes_questions(self) -> Bool { @ending is none and @notebook.coins > 0 }
 
 // `whim` is the word that the sphinx picks if both are open to her. Returns none if the round takes

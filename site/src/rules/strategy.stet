@@ -1,12 +1,13 @@
-// What makes a plan lawful. This is the definition that the claims about plans go by, and it never
-// runs.
-import ./answers { Reply }
+// What makes a plan lawful, and how following one ends. This is the definition that the claims
+// about plans go by. It never runs, and rehearsal.stet is proved to tie it to real rounds.
+import ./answers { Reply, choice_of }
 import ./chambers { Chamber }
 import ./draft { Draft, piece_count }
+import ./judgment { Fate }
 import ./notebook { Exchange }
 import ./pieces { has_struck_out_piece }
 import ./plan { Branch, Step }
-import ./situation { Situation }
+import ./situation { Situation, Word }
 
 pub spec fn left_after(remaining: [Situation], step: Step, reply: Reply) -> [Situation] {
   remaining.filter(
@@ -50,5 +51,28 @@ pub spec fn is_airtight(branch: Branch, remaining: [Situation]) -> Bool {
     :step(step) => is_airtight(step.if_ka, left_after(remaining, step, :says(:ka)))
       and is_airtight(step.if_zu, left_after(remaining, step, :says(:zu)))
       and is_airtight(step.if_stumped, left_after(remaining, step, :stumped))
+  }
+}
+
+// The whims are the bits of `tosses`, from the lowest. A stumped sphinx leaves hers for the next.
+pub spec fn fate_in(branch: Branch, remaining: [Situation], truth: Situation, tosses: Int) -> Fate {
+  match branch {
+    :empty => :unfinished
+    :door(door) if door != truth.safe => :lost
+    :door(door) => if every situation in remaining { situation.safe == door } {
+      :proved
+    } else {
+      :lucky
+    }
+    :step(step) => {
+      whim: Word = if tosses % 2 == 0 { :ka } else { :zu }
+      reply = choice_of(truth, step.sphinx, step.question).reply(whim)
+      left = left_after(remaining, step, reply)
+      match reply {
+        :says(:ka) => fate_in(step.if_ka, left, truth, tosses / 2)
+        :says(:zu) => fate_in(step.if_zu, left, truth, tosses / 2)
+        :stumped => fate_in(step.if_stumped, left, truth, tosses)
+      }
+    }
   }
 }
