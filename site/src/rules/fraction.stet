@@ -13,6 +13,8 @@ pub fn Fraction.of(part: Int, whole: Int) -> Fraction {
 
   common = part.gcd(whole)
   (top, bottom) = (part / common, whole / common)
+
+  // A factor that both still had would have made a greater common divisor.
   prove every factor in 2..=bottom { top % factor != 0 or bottom % factor != 0 } by {
     if top % factor == 0 and bottom % factor == 0 {
       division_is_unique(part, common * factor, top / factor, 0)

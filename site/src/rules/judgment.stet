@@ -36,15 +36,12 @@ pub fn all_deals(chamber: Chamber) -> List<Deal> {
     }
 
     spec earlier = deals
-    prove not situations[..index].has(truth)
     for tosses in 0..(1 << chamber.coins) {
-      invariant deals.all_distinct(deal => deal)
       invariant every deal: Deal {
         deals.has(deal)
           == (earlier.has(deal) or (deal.truth == truth and 0 <= deal.tosses < tosses))
       }
 
-      prove not deals.has(Deal { truth, tosses })
       deals.push(Deal { truth, tosses })
     }
   }

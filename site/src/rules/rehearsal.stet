@@ -74,8 +74,6 @@ pub proof fn a_plan_is_sure_just_if_its_chance_of_proof_is_one(plan: Plan) {
   airtight_just_if_every_deal_is_proved(plan)
   spec fates = fates_for(plan)
   prove is_airtight(plan.root, plan.chamber.situations()) == every fate in fates { fate == :proved }
-  prove is_airtight(plan.root, plan.chamber.situations())
-    == (fates.count(fate => fate == :proved) == fates.size)
 }
 
 proof fn airtight_just_if_every_deal_is_proved(plan: Plan) {
@@ -141,11 +139,12 @@ proof fn only_airtight_always_proves(
   claim is_airtight(branch, remaining)
 
   if remaining.is_empty() { return }
-  prove fate_in(branch, remaining, remaining[0], 0) == :proved
   :step(step) = branch else return
   ka = left_after(remaining, step, :says(:ka))
   zu = left_after(remaining, step, :says(:zu))
   stumped = left_after(remaining, step, :stumped)
+
+  // An even `tosses` leads to KA wherever she could say it, and an odd one to ZU.
   prove every truth in ka {
     every tosses in 0..pow2(coins - 1) { fate_in(step.if_ka, ka, truth, tosses) == :proved }
   } by {
