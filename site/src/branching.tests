@@ -56,7 +56,13 @@ test "a chosen step is ready to edit, and changes only when it's confirmed witho
   choose(tab, "")
   expect text_of(tab, ".reading, #builder .primary") == "Does KA mean yes? | Ask Cleo here"
 
+  expect text_of(tab, ".standing").contains("This step changes only when you ask again")
+
   planned = lines(tab)
+  add(tab, [:denial])
+  choose(tab, "KA")
+  choose(tab, "")
+  expect text_of(tab, ".reading") == "Does KA mean yes?"
   add(tab, [:both])
   expect tab.is_disabled("Ask Cleo here")
   add(tab, [:door])

@@ -1,4 +1,4 @@
-// The state of each chamber's plan. Nothing here can read or change a round.
+// The state of each chamber's plan. Nothing here reads or changes a round.
 import storage
 import widgets/toasts
 import ./bench { Bench }

@@ -55,6 +55,7 @@ pub spec fn fates_for(plan: Plan) -> [Fate] {
     .map(deal => fate_in(plan.root, plan.chamber.situations(), deal.truth, deal.tosses))
 }
 
+// The deals are equally likely, so a fate's chance is its share of this list.
 pub type Chances { fates: List<Fate> }
 
 pub fn chances(plan: Plan) -> Chances {

@@ -26,7 +26,6 @@ pub view Planner() {
 
 view ChosenBranch() {
   live replies = planning.chosen.map(reply => reply_name(reply))
-  live notebook = planning.place.notebook
 
   <section id="branch" class="panel branch" aria-label="The chosen branch" tabindex="-1">
     <header>
@@ -36,9 +35,11 @@ view ChosenBranch() {
       <UndoButton/>
     </header>
     <p class="standing muted" aria-live="polite">
-      "{@notebook.remaining.size.with_noun("situation remains", "situations remain")}. "
-      if game.takes_questions {
-        "Put a door here, or spend {if @notebook.coins == 1 { "the last coin" } else { "one of {@notebook.coins} coins" }} on a question below."
+      "{game.notebook.remaining.size.with_noun("situation remains", "situations remain")}. "
+      if planning.place.branch is :step(_) {
+        "This step changes only when you ask again below, or put a door in its place."
+      } else if game.takes_questions {
+        "Put a door here, or build a question below and ask it."
       } else {
         {planning.excuse(:no_coin)}
       }
