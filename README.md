@@ -6,7 +6,7 @@ A logic puzzle, as a web page of HTML and SVG. Three sphinxes sit between two do
 2. The table shows what she'd say in each situation that's still possible, and a forecast shows what each reply would prove. When you like what you see, spend a coin and ask.
 3. Open a door. The page tells you whether that was proof or luck.
 
-There are seven chambers, each with two hints and a worked answer. The last two turn on stumping a sphinx on purpose. A proof earns a seal, which your browser keeps. A round that's under way isn't kept over a reload.
+There are seven chambers, each with two hints and a worked answer. The last two turn on stumping a sphinx on purpose. A proof earns a seal, which your browser keeps. A round that's under way isn't kept over a reload. For a gold seal, write a [plan](#plans) that wins every deal.
 
 It's written in Stet, whose pages are experimental, and it has been tried only in Chromium. It needs Node 22.15 or later.
 
@@ -63,6 +63,15 @@ A round can be won by a good deal. A plan has no deal: it says what to do after 
 
 **The browser keeps** plans, gold seals and records, beside the seals that it kept before. A saved plan that's unreadable or breaks these rules is dropped, and costs no other plan, seal or record.
 
+These details were left open, and this is how they were decided.
+
+- “Ask Asha here” confirms a step. Choosing another branch, or changing this one, drops a question that wasn't confirmed. Going to the round or to another chamber doesn't.
+- A plan has one Undo. It first takes back work on the tablet since the branch was chosen or changed, and then the plan's changes, going to each one's branch. It doesn't outlast a reload.
+- A branch with no coin left has no tablet, and says why.
+- The Plan tab stays on from chamber to chamber, and a reload goes back to the round. A hint that's read in the round is open in the plan too, but not the other way round.
+- Browser tabs share their plans. A change from another tab ends Undo for that plan, which would otherwise erase it.
+- If the browser won't save a plan, the page says so, and keeps it until it's reloaded.
+
 ## What's proved
 
 These hold for every question, however deeply it's nested. What a question means is defined in [logic.stet](site/src/rules/logic.stet).
@@ -95,7 +104,18 @@ These hold for every question, however deeply it's nested. What a question means
 
 - Only the first door that's opened counts. It loses exactly if it's the unsafe one, and is called proved exactly if it's safe in every remaining situation.
 - Every chamber can be won by proof, with its own coins and pieces. Each has a worked answer at the start. Wherever one is offered, it ends in a proof within two questions, whatever the deal, the whims and the questions that came before.
-- The page saves a seal only for a round that ended in a proof. Adding a round's seal to a list adds its own chamber, and no other gains or loses one. That the page saves that list is only tested.
+- The page saves an ordinary seal only for a round that ended in a proof. Adding a round's seal to a list adds its own chamber, and no other gains or loses one. That the page saves that list is only tested.
+
+**Plans**, whose terms are defined in [strategy.stet](site/src/rules/strategy.stet).
+
+- A plan has at most 12 steps, and nothing under a reply that can't come. Each step has a coin to spend, and at most 16 pieces, of which none is struck out. A change that's refused changes nothing. That fair changes are taken, and what they keep, is only tested.
+- A plan that has been read from storage is taken back exactly if it keeps those rules. Reading the text is only tested.
+- A real round takes every question that a plan asks, and ends as the judgment says that it will, whatever the deal and the picks.
+- Each chance is the exact share, in lowest terms, of the ways that a round could go: every situation that the inscription admits, with every way that one toss for each coin could fall, each counted once. The four shares add up to 1.
+- A plan is called sure exactly if every such round ends in a proof, and exactly if its chance of proof is 1. Any other plan has a branch that's empty or holds an unproved door. That the button goes to the first is only tested.
+- A door's count is of the situations left at its branch in which it's unsafe. That those are the ones a round would have left is only tested.
+- The page saves a gold seal only for a sure plan. Adding its record changes no other chamber's, and leaves its own at the smaller of the old record and the plan's size. Adding up that size, and that the page saves the result, are only tested.
+- Saving a plan writes only under its own chamber's key.
 
 **The definition itself** is checked in other words, in [fairness.stet](site/src/rules/fairness.stet).
 
@@ -106,9 +126,11 @@ These hold for every question, however deeply it's nested. What a question means
 ### Where the proofs stop
 
 - They're about calls that return, so they don't rule out a panic.
-- They're about values, and not about what's drawn. Of the page's handlers they say only that rounds and whims come from the fair draws, and that seals come from proofs. That rests on Stet's experimental model of a page.
+- They're about values, and not about what's drawn. Of the page's handlers they say only that rounds and whims come from the fair draws, that seals come from proofs and sure plans, and where a plan is saved. That rests on Stet's experimental model of a page.
 - They're about one round. That the page passes it the sphinx, the question and the door that the player chose, and never goes back to an older copy of it, is only tested.
 - They take Stet's random numbers to be fair.
+- A real round tosses for every question, and a stumped sphinx ignores her toss. The proofs about plans pass that toss on to the next question. That this leaves the chances as they are is tested, against rounds that try both whims at every question.
+- They don't cover a seal or a record that's written into the browser's storage by hand.
 - That each chamber starts with a worked answer is worked out by the build, for all seven.
 - The limit of 16 pieces is the tablet's. A round would hear a longer question, but the page asks only what's on the tablet.
 
@@ -117,14 +139,17 @@ These hold for every question, however deeply it's nested. What a question means
 - Building a question a piece at a time, so that any question that fits can be built from the chamber's own pieces.
 - A question's English. A separate reader turns it back into the same question, for generated questions.
 - Which pieces each chamber lacks, how many coins it gives, and that a struck-out piece doesn't lift.
-- That the page gives each chamber its own tablet, which is checked after every event of every page test.
+- That every chamber has a sure plan, which is made from its worked answer.
+- That planning leaves the round and its tablet alone, and shows the same whatever the deal.
+- Changing a plan, which is compared with a flat model on generated changes. So are the order of its branches, and that each reply which could come has one.
+- That the page gives each chamber's round and plan their own tablets, which is checked after every event of every page test.
 - That a worked answer is still offered after another question, if enough coins are left.
 - That the next piece goes where the player has selected, and that a drag which is interrupted leaves nothing in the hand.
 - That a tooltip never takes a click, and that its words can be read without a mouse. A medallion's is the exception: the keyboard gets a chamber's name by going there.
 - That the page's text gives away nothing of the deal but the replies, until a door is opened.
-- All else that the page shows and does, including how it draws the table, the forecast and the verdict, dragging, Undo, changing chamber, keeping the seals and the fit on a phone. One test reads each inscription's English off the page, and compares it with the table's rows.
+- All else that the page shows and does, including how it draws the table, the forecast and the verdict, a plan's tree and its judgment, dragging, Undo, changing chamber, keeping the seals, plans and records, the keyboard and the fit on a phone. One test reads each inscription's English off the page, and compares it with the table's rows.
 
-Three conditions are checked at run time wherever they aren't proved, and would panic: a round's true situation fits its inscription, a notebook records only a question that could be asked, and a round takes the question that's on its tablet.
+These conditions are checked at run time wherever they aren't proved, and would panic: a round's true situation fits its inscription, a notebook records only a question that could be asked, a round takes the question that's on its tablet, the chosen branch is in its plan, and a step's question fits back on the tablet.
 
 That the English of the hints and of the Rules dialog matches the code has only been checked by reading.
 
@@ -132,13 +157,15 @@ That the English of the hints and of the Rules dialog matches the code has only 
 
 | In site/src | |
 |-|-|
-| rules/ | The rules and their claims, with no vars or views. Start with logic.stet and round.stet. fairness.stet and walkthrough.stet are there only for their claims |
-| game.stet, hand.stet, seals.stet | The state of play, the piece that's being dragged, and what's saved |
+| rules/ | The rules and their claims, with no vars or views. Start with logic.stet and round.stet, and for plans, plan.stet and judgment.stet. fairness.stet, walkthrough.stet, strategy.stet and rehearsal.stet are there only for their claims |
+| game.stet, bench.stet, hand.stet | The state of play, a tablet with its Undo, and the piece that's being dragged |
+| planning.stet, desk.stet | The state of the plans, and one plan with its chosen branch and its Undo |
+| seals.stet, plans.stet | What's saved |
 | views/, art/ | The panels and the drawings, each beside its style sheet |
-| *.tests | The page's tests, whose shared steps are in player.tests |
+| *.tests | The page's tests, whose shared steps are in player.tests and planner.tests |
 
-It uses Stet's look, data table, undo history, icons, dialogs, tabs, toasts and tooltips, and the drag helper of extra/sortable. It leaves these parts, which might have fitted.
+It uses Stet's look, data table, tree view, undo history, icons, dialogs, tabs, toasts and tooltips, and the drag helper of extra/sortable. It leaves these parts, which might have fitted.
 
-- extra/sortable's lists and extra/tree_view draw rows, but a question has to read as one sentence, with pieces inside pieces.
+- extra/sortable's lists and extra/tree_view draw rows, but a question has to read as one sentence, with pieces inside pieces. So the tree view draws only a plan.
 - widgets/menus has a select for options that need markup. A piece's options are single words, so it uses the browser's own.
 - widgets/shortcuts isn't needed, since there are no shortcuts. Everything that can be dragged can also be done with Tab and Enter.
