@@ -14,6 +14,10 @@ It's written in Stet, whose pages are experimental, and it has been tried only i
     stet prove          # proves the claims
     stet test           # runs the tests, a few of them in Chromium
 
+## An open question for the owner
+
+**What should a copy do with a step that this chamber can't take?** A plan from another chamber may use a piece that's struck out here, or ask where no coin would be left here. The ticket doesn't say, and a plan must never ask what a round would refuse. Today the whole copy is refused, with the reason, as any other such change is. It could instead leave that step's branch empty, but then copying a one-step plan could replace a good plan with nothing.
+
 ## The rules that it keeps
 
 - Each question is evaluated in every remaining situation, and the true one is never discarded.
@@ -28,6 +32,7 @@ It's written in Stet, whose pages are experimental, and it has been tried only i
 - A plan is sure exactly when following it in a real round ends in a proof, whatever the deal and the picks. Nothing else earns gold.
 - A plan's four chances are exact, and add up to 1. A plan never asks what a round would refuse.
 - Planning neither changes a round under way, tablet included, nor gives away anything of its deal.
+- Copying a plan changes no other chamber's plan, seal or record, and no round. One Undo takes back a copy whole.
 
 Three chambers lack some pieces, and the other four have them all.
 
@@ -61,6 +66,8 @@ A round can be won by a good deal. A plan has no deal: it says what to do after 
 
 **A gold seal** is earned by a sure plan, and the chamber then counts as sealed too. A plan's *size* is the total of the pieces in its questions, and the chamber shows the smallest size of any sure plan so far. Spoiling a plan loses neither.
 
+**Copying.** “Copy a plan from…” offers the other chambers whose plans aren't empty, in their usual order, or says that there are none. Choosing one replaces this chamber's whole plan with the same sphinxes, questions and doors under the same replies, and chooses the first branch. What's under a reply that can't come here is dropped, and a newly possible reply gets an empty branch. The page says what came of it. The copy is judged and kept as this chamber's own plan, and is separate from then on. No seal or record comes with it.
+
 **The browser keeps** plans, gold seals and records, beside the seals that it kept before. A saved plan that's unreadable or breaks these rules is dropped, and costs no other plan, seal or record.
 
 These details were left open, and this is how they were decided.
@@ -71,6 +78,9 @@ These details were left open, and this is how they were decided.
 - The Plan tab stays on from chamber to chamber, and a reload goes back to the round. A hint that's read in the round is open in the plan too, but not the other way round.
 - Browser tabs share their plans. A change from another tab ends Undo for that plan, which would otherwise erase it.
 - If the browser won't save a plan, the page says so, and keeps it until it's reloaded.
+- A copy is refused if a step that can be reached here has a struck-out piece, or no coin to spend. The page says which, and nothing changes. A step under a reply that can't come is just dropped.
+- Undoing a copy goes back to the branch that was chosen before it. A copy takes one Undo even if the plan was the same already. As with any change, Undo takes back neither a gold seal nor a record, and doesn't bring back a question that wasn't confirmed.
+- The page says that something was dropped only if a step or a door was, and not for an empty branch.
 
 ## What's proved
 
