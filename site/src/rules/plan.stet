@@ -88,6 +88,10 @@ pub fn Plan.set_step(edit self, route: [Reply], sphinx: Sphinx, question: Questi
   @put(route, :step(step))
 }
 
+// Replaces the whole plan with another chamber's, less what's under each reply that can't come
+// here. Fails if this chamber can't take a step that's left.
+pub fn Plan.copy_from(edit self, source: Plan) { @root = pruned(source.root, @start()) }
+
 fn Plan.put(edit self, route: [Reply], branch: Branch) {
   if @at(route) is none { fail Refusal.no_such_branch }
   root = pruned(@root.replaced(route, branch), @start())

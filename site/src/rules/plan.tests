@@ -89,6 +89,47 @@ test "changing a step drops a deep branch that can't come, and doesn't bring it 
   expect outline(plan) == ["Asha 8/2", "KA Asha 8/1", "KA KA Sun 4/0", "KA ZU empty 4/0"]
 }
 
+test "a copy drops what can't come here, and gives a newly possible reply an empty branch" {
+  var mirrors = Plan(:mirrors), gate = Plan(:gate)
+  mirrors.set_step([], :asha, :fact(:means_yes(:ka)))
+  for reply in [ka, zu] { mirrors.set_door([reply], :sun) }
+  ask_for_the_door(edit gate, [], :bast)
+  gate.copy_from(mirrors)
+  expect outline(gate) == ["Asha 8/2", "KA Sun 8/1"]
+  mirrors.copy_from(gate)
+  expect outline(mirrors) == ["Asha 8/1", "KA Sun 4/0", "ZU empty 4/0"]
+}
+
+test "a copy is refused for a step that has no coin here, but a stump is still free" {
+  var hall = Plan(:hall), mirrors = Plan(:mirrors)
+  hall.set_step([], :asha, own_answer)
+  ask_for_the_door(edit hall, [:stumped], :bast)
+  mirrors.copy_from(hall)
+  earlier = copy mirrors
+  expect earlier.step_count() == 2
+  hall.set_step([each(ka, zu)], :asha, own_answer)
+  expect mirrors.copy_from(hall) fails Refusal.no_coin
+  expect mirrors == earlier
+}
+
+test "a copy is refused for a piece that's struck out here, however deep in the plan" {
+  var hall = Plan(:hall), serpent = Plan(:serpent)
+  hall.set_step([], :asha, own_answer)
+  ask_for_the_door(edit hall, [:stumped], :bast)
+  serpent.set_door([], :moon)
+  expect serpent.copy_from(hall) fails Refusal.unfit_question
+  expect outline(serpent) == ["Moon 20/1"]
+}
+
+test "a step that can't be reached here is dropped from a copy, and doesn't stop it" {
+  var hall = Plan(:hall), quarry = Plan(:quarry)
+  hall.set_step([], :bast, :fact(:means_yes(:ka)))
+  ask_for_the_door(edit hall, [ka], :asha)
+  hall.set_door([zu], :moon)
+  quarry.copy_from(hall)
+  expect outline(quarry) == ["Bast 8/1", "ZU Moon 8/0"]
+}
+
 // The model is a flat map from routes to what they hold, which for a step is just its own words.
 type Model = Map<Route, Branch>
 
@@ -139,5 +180,40 @@ test "any run of changes agrees with a flat model" (chamber: Chamber, edits: Lis
     in_order = model.keys().sorted_by(route => route.map(reply => all_replies.find(reply) else 0))
     expect plan.places().map(place => place.route) == in_order
     expect plan.places().all(place => model.get(place.route) == bare(place.branch))
+  }
+}
+
+// The model writes the source out here a branch at a time, and gives up if a step isn't taken.
+fn copy_by_hand(source: Plan, chamber: Chamber) -> Model? {
+  var model = Model()
+  model[[]] = :empty
+  for place in source.places() {
+    if not model.has(place.route) { continue }
+    change_model(edit model, chamber, place.route, bare(place.branch))
+    if model.get(place.route) != bare(place.branch) { return none }
+  }
+
+  model
+}
+
+test "any copy agrees with writing the plan out by hand" (from: Chamber, edits: List<Edit>) {
+  var source = Plan(from)
+  for next in edits {
+    // A door or an empty branch at the start would throw away all that has been built.
+    if next.change is :step(_, _) or not next.route_in(source).is_empty() {
+      next.apply(edit source) catch _ {}
+    }
+  }
+
+  for chamber in Chamber.all {
+    var plan = Plan(chamber)
+    plan.set_door([], :moon)
+    if copy_by_hand(source, chamber) is some(model) {
+      plan.copy_from(source)
+      expect Map.of(plan.places(), place => (place.route, bare(place.branch))) == model
+    } else {
+      expect plan.copy_from(source) fails
+      expect plan.root == :door(:moon)
+    }
   }
 }
