@@ -3,7 +3,7 @@ import extra/undo { History }
 import ./bench { Bench }
 import ./rules/plan { Place, Plan, Refusal, Route }
 
-// Undo goes back to the branch that was changed.
+// Undo goes back to the branch that was chosen when the change was made.
 data Version { plan: Plan, chosen: Route }
 
 pub type Desk {
@@ -36,6 +36,16 @@ pub fn Desk.change(edit self, change: fn(edit Plan, Route) fails Refusal) {
   change(edit changed, @chosen)
   if changed != @plan { @history.record(Version { plan: @plan, chosen: @chosen }) }
   @plan = changed
+  @lay_out_step()
+}
+
+// This is a step for Undo even if the plan comes out the same, or Undo would take back the change
+// before it.
+pub fn Desk.copy_from(edit self, source: Plan) {
+  earlier = Version { plan: @plan, chosen: @chosen }
+  @plan.copy_from(source)
+  @history.record(earlier)
+  @chosen = []
   @lay_out_step()
 }
 

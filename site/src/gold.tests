@@ -1,6 +1,7 @@
 import test_tabs { BrowserTab, css, open_blank_tab, open_tab }
 import ./planner {
-  ask_for_the_door, choose, confirm, lines, odds, open_plan, put_usual_doors, standing_at,
+  ask_for_the_door, choose, confirm, lines, odds, open_plan, plan_in_two_pieces, put_usual_doors,
+  standing_at,
 }
 import ./player { add, open_door, text_of }
 
@@ -9,11 +10,6 @@ with test_tabs
 fn start_over(tab: BrowserTab) {
   choose(tab, "")
   tab.click("Empty this branch")
-}
-
-fn plan_in_two_pieces(tab: BrowserTab) {
-  ask_for_the_door(tab, "Asha")
-  put_usual_doors(tab, "")
 }
 
 fn plan_in_three_pieces(tab: BrowserTab) {

@@ -35,6 +35,16 @@ pub fn put_usual_doors(tab: BrowserTab, above: Str) {
   put_door(tab, "{above}ZU", "Moon")
 }
 
+pub fn plan_in_two_pieces(tab: BrowserTab) {
+  ask_for_the_door(tab, "Asha")
+  put_usual_doors(tab, "")
+}
+
+pub fn copy_from(tab: BrowserTab, chamber: Str) {
+  tab.click("Copy a plan from…")
+  tab.click(css("[role=menuitem]", text: chamber))
+}
+
 pub fn lines(tab: BrowserTab) -> List<Text> { tab.texts(css(".line")) }
 
 // The coins and the table of a branch.

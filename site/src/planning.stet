@@ -35,6 +35,11 @@ pub live places = @plan.places()
 pub live place = @places.first_where(place => place.route == @chosen)
   else panic("the chosen branch is in the plan")
 
+// The other chambers that have a plan to copy.
+pub live sources = Chamber.all.filter(
+  chamber => chamber != game.chamber and @desks[Int(chamber)].plan.root != :empty
+)
+
 pub fn switch_to(wanted: Mode) { @mode = wanted }
 
 pub fn choose(route: Route) { @desks[Int(game.chamber)].choose(route) }
@@ -53,6 +58,25 @@ pub fn set_step() {
   question = @desk.bench.tablet.draft.question() else return
   sphinx = @desk.bench.addressed
   change_plan((edit changed, route) => changed.set_step(route, sphinx, question))
+}
+
+pub fn copy_from(chamber: Chamber) {
+  source = copy @desks[Int(chamber)].plan
+  @desks[Int(game.chamber)].copy_from(source) catch refusal {
+    return report_copy(chamber, "wasn’t copied: {obstacle(refusal)}")
+  }
+
+  var outcome = "was copied to {game.chamber.title}"
+  if @plan.root != source.root {
+    outcome.add(", but what was under a reply that can’t come here was dropped")
+  }
+
+  report_copy(chamber, outcome)
+  keep()
+}
+
+fn report_copy(source: Chamber, outcome: Str) {
+  toasts.show("The plan from {source.title} {outcome}.", duration: 10s)
 }
 
 pub fn undo_change() {
@@ -98,4 +122,13 @@ pub table excuse(refusal: Refusal) -> Text {
   :too_many_steps => "A plan holds at most {max_steps} steps. Take one out first."
   :no_such_branch => "That branch is no longer in the plan."
   :unfit_question => "That question can’t be asked in this chamber."
+}
+
+// A plan that another chamber took can be at fault here in only two ways.
+fn obstacle(refusal: Refusal) -> Str {
+  match refusal {
+    :no_coin => "it asks a question where no coin would be left in this chamber"
+    :unfit_question => "it uses a piece that’s struck out in this chamber"
+    :too_many_steps | :no_such_branch => panic("a copy adds no step, and needs no branch")
+  }
 }

@@ -1,5 +1,6 @@
 // The plan, and the controls for the branch that's chosen.
 import icons { Icon }
+import widgets/menus
 import ../art/doors { DoorMark }
 import ../game
 import ../planning
@@ -16,12 +17,27 @@ pub view Planner() {
       <span class="extent muted">
         "{planning.plan.step_count()} of {max_steps} steps, size {planning.plan.size()}"
       </span>
+      <CopyMenu/>
     </header>
     <Odds/>
     <Branches key={game.chamber}/>
   </section>
   <ChosenBranch/>
   if game.takes_questions { <Builder/> }
+}
+
+view CopyMenu() {
+  <menus.Menu class="ghost small" popup_label="Plans to copy">
+    view label() { <Icon name={icons.clipboard_copy}/>"Copy a plan from…" }
+    for chamber in planning.sources {
+      <menus.MenuItem on.click={planning.copy_from(chamber)}>{chamber.title}</menus.MenuItem>
+    }
+    if planning.sources.is_empty() {
+      <menus.MenuItem class="no-sources" aria-disabled="true" on.click={}>
+        "No other chamber has a plan yet."
+      </menus.MenuItem>
+    }
+  </menus.Menu>
 }
 
 view ChosenBranch() {
