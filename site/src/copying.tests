@@ -1,4 +1,4 @@
-import test_tabs { BrowserTab, css, open_tab }
+import test_tabs { BrowserTab, css }
 import ./planner {
   ask_for_the_door, choose, confirm, copy_from, lines, odds, open_plan, plan_in_two_pieces,
   put_usual_doors,
@@ -166,4 +166,92 @@ test "copying leaves the round and its tablet alone" {
   expect text_of(tab, "main") == round
   expect text_of(tab, ".purse, .reading, .situations h2")
     == "2 coins left | 1 gap left to fill. | Still possible: 16 of 24"
+}
+
+test "backing out, or a copy that's refused, changes nothing" {
+  set_time_limit(120s)
+  tab = open_plan("The Treasury")
+  plan_in_six_pieces(tab)
+  for (chamber, why) in [
+    ("The Mirrors", "it asks a question where no coin would be left in this chamber"),
+    ("The Quarry", "it uses a piece that’s struck out in this chamber"),
+  ] {
+    tab.click(chamber)
+    add(tab, [:meaning])
+    confirm(tab, "Asha")
+    choose(tab, "KA")
+    tab.click("Sun door here")
+    earlier = text_of(tab, ".page > header, main")
+    expect offers(tab).ends_with("The Treasury")
+    copy_from(tab, "The Treasury")
+    expect report(tab) == "The plan from The Treasury wasn’t copied: {why}."
+    expect text_of(tab, ".page > header, main") == earlier
+    tab.click("Undo")
+    expect lines(tab)[1] == "If Asha says KA, nothing is planned yet."
+  }
+}
+
+test "an unconfirmed question stays through a refusal, and a copy drops only its own chamber's" {
+  tab = open_plan("The Gate")
+  ask_for_the_door(tab, "Asha")
+  add(tab, [:both])
+  tab.click("The Serpent")
+  add(tab, [:either])
+  copy_from(tab, "The Gate")
+  expect text_of(tab, ".reading") == "2 gaps left to fill."
+
+  tab.click("The Mirrors")
+  add(tab, [:either])
+  copy_from(tab, "The Gate")
+  expect text_of(tab, ".reading") == door_question
+  tab.click("Undo")
+  expect lines(tab) == ["To begin, nothing is planned yet."] and tab.is_disabled("Undo")
+  tab.click("The Gate")
+  expect text_of(tab, ".reading") == "1 gap left to fill."
+}
+
+test "Undo takes back only the copy, even one that changed nothing, and its gold stays" {
+  tab = open_plan("The Gate")
+  plan_in_two_pieces(tab)
+  tab.click("The Mirrors")
+  copy_from(tab, "The Gate")
+  choose(tab, "ZU")
+  copy_from(tab, "The Gate")
+  tab.click("Undo")
+  expect odds(tab) == "1, 0, 0, 0" and text_of(tab, "#branch h2") == "After ZU"
+  tab.click("Undo")
+  expect odds(tab) == "0, 0, 0, 1" and text_of(tab, ".gilded") == "I | II"
+}
+
+test "losing only an empty branch isn't called dropping" {
+  tab = open_plan("The Mirrors")
+  add(tab, [:meaning])
+  confirm(tab, "Asha")
+  expect lines(tab).size == 3
+  tab.click("The Gate")
+  copy_from(tab, "The Mirrors")
+  expect lines(tab).size == 2 and report(tab) == "The plan from The Mirrors was copied to The Gate."
+}
+
+test "an open menu follows another tab, and a copy is of the plan as it now stands" {
+  (first, second) = (open_plan("The Mirrors"), open_plan("The Gate"))
+  first.click("Copy a plan from…")
+  second.click("Sun door here")
+  expect text_of(first, "[role=menuitem]") == "The Gate"
+  second.click("Moon door here")
+  first.click(css("[role=menuitem]"))
+  second.click("Empty this branch")
+  second.click("The Mirrors")
+  expect text_of(first, ".line strong") == "Moon door" and lines(second) == lines(first)
+}
+
+test "a plan that the browser wouldn't keep can be copied, and the copy says so too" {
+  tab = open_plan("The Gate")
+  tab.set_storage_full(true)
+  tab.click("Sun door here")
+  expect report(tab).contains("won’t outlast a reload")
+  tab.click("The Mirrors")
+  copy_from(tab, "The Gate")
+  expect text_of(tab, ".line strong") == "Sun door"
+  expect text_of(tab, ".toasts").contains("won’t outlast a reload")
 }

@@ -1,5 +1,7 @@
 import test_tabs { open_blank_tab, open_tab }
-import ./planner { ask_for_the_door, choose, lines, odds, open_plan, put_door, put_usual_doors }
+import ./planner {
+  ask_for_the_door, choose, copy_from, lines, odds, open_plan, put_door, put_usual_doors,
+}
 import ./player { add, text_of }
 import ./rules/plan { Step }
 import ./rules/question { Question }
@@ -44,6 +46,22 @@ test "the largest plan can be saved and read back" {
   tab.reload()
   tab.click("Plan")
   expect text_of(tab, ".extent") == "12 of 12 steps, size 192" and odds(tab) == "0, 1/8, 1/8, 3/4"
+}
+
+test "the largest plan can be copied, and no other chamber's is written" {
+  set_time_limit(120s)
+  largest = text_for(chain(wrapped(15), 12))
+  tab = open_blank_tab()
+  tab.store(:local, "plan/gate", largest)
+  tab.visit("/")
+  tab.click("The Great Hall")
+  tab.click("Plan")
+  copy_from(tab, "The Gate")
+  expect text_of(tab, ".extent") == "12 of 12 steps, size 192"
+  for chamber in Chamber.all {
+    expected: Text? = if chamber is :gate | :hall { largest } else { none }
+    expect tab.stored(:local, "plan/{chamber.name}") == expected
+  }
 }
 
 test "a saved plan that's unreadable or breaks a rule is dropped, and costs nothing else" {
