@@ -41,6 +41,7 @@ test "the rules open and close" {
   tab = open_tab("/")
   tab.click("Rules")
   expect tab.is_visible("Stumping a sphinx") and tab.is_visible("Writing a plan")
+  expect tab.is_visible("Copying a plan")
   tab.click("Back to the sphinxes")
   expect not tab.is_visible("Stumping a sphinx")
 }

@@ -1,5 +1,7 @@
 import test_tabs { BrowserTab, css, open_tab }
-import ./planner { ask_for_the_door, choose, go_to_weakness, lines, odds, open_plan }
+import ./planner {
+  ask_for_the_door, choose, go_to_weakness, lines, odds, open_plan, plan_in_two_pieces,
+}
 import ./player { text_of }
 
 with test_tabs
@@ -37,6 +39,26 @@ test "a sure plan can be written with the keyboard alone" {
   expect odds(tab) == "1, 0, 0, 0" and tab.is_focused("Sun door here")
   use(tab, "Undo", keys: "shift+tab")
   expect odds(tab) == "1/2, 0, 0, 1/2"
+}
+
+test "a plan can be copied with the keyboard alone, and the focus comes back to the button" {
+  set_time_limit(120s)
+  tab = open_plan("The Gate")
+  use(tab, "Copy a plan from…")
+  expect tab.is_focused("No other chamber has a plan yet.")
+  tab.press("escape")
+  tab.click("Moon door here")
+  tab.click("The Silence")
+  plan_in_two_pieces(tab)
+  tab.click("The Mirrors")
+
+  use(tab, "Copy a plan from…")
+  for key in ["down", "escape"] { tab.press(key) }
+  expect odds(tab) == "0, 0, 0, 1" and tab.is_focused("Copy a plan from…")
+  for key in ["enter", "down", "enter"] { tab.press(key) }
+  expect odds(tab) == "1, 0, 0, 0" and tab.is_focused("Copy a plan from…")
+  use(tab, "Undo")
+  expect odds(tab) == "0, 0, 0, 1"
 }
 
 test "a step that's folded away opens again for its weak branch, or for a change" {

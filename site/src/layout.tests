@@ -1,6 +1,7 @@
 import test_tabs { css, open_tab }
 import ./planner { choose, open_plan }
 import ./player { add }
+import ./rules/chambers { Chamber }
 import ./rules/pieces { Piece }
 
 with test_tabs
@@ -37,5 +38,24 @@ test "the deepest plan fits on a phone, and no line of it runs into the next" {
     for index in 1..boxes.size {
       expect boxes[index - 1].y + boxes[index - 1].height <= boxes[index].y
     }
+  }
+}
+
+test "the menu of plans to copy fits on a phone, whether it's empty or full" {
+  set_time_limit(120s)
+  tab = open_plan("The Gate")
+  tab.resize(320, 640)
+  for index, chamber in Chamber.all {
+    tab.click(chamber.title)
+    tab.click("Copy a plan from…")
+    box = tab.bounding_box(css("[role=menu]"))
+    expect tab.count(css("[role=menuitem]")) == max(index, 1)
+    expect 0.0 <= box.x
+      and box.x + box.width <= 320.0
+      and 0.0 <= box.y
+      and box.y + box.height <= 640.0
+    expect not tab.overflows_horizontally(css("html"))
+    tab.press("escape")
+    tab.click("Sun door here")
   }
 }

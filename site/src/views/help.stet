@@ -47,6 +47,11 @@ view Rules() {
     "come. KA and ZU cost a coin, a stump is free, and a plan holds up to {max_steps} steps. Changing a "
     "step keeps what’s under each reply that can still come. Your round waits as you left it."
   </Rule>
+  <Rule title="Copying a plan">
+    "“Copy a plan from…” replaces this chamber’s plan with another’s, and drops what’s under a "
+    "reply that can’t come here. It’s refused if the rest needs a piece that’s struck out here, or "
+    "more coins than you have. One Undo takes a copy back."
+  </Rule>
   <Rule title="Gold seals">
     "A plan is judged over every deal and every random pick. If its chance of proof is 1, it’s "
     "sure, and earns a gold seal, which no round can. Its size is the total of the pieces in its "

@@ -33,8 +33,9 @@ view CopyMenu() {
       <menus.MenuItem on.click={planning.copy_from(chamber)}>{chamber.title}</menus.MenuItem>
     }
     if planning.sources.is_empty() {
-      <menus.MenuItem class="no-sources" aria-disabled="true" on.click={}>
-        "No other chamber has a plan yet."
+      // If this were disabled it would never get the focus, and a screen reader wouldn't say it.
+      <menus.MenuItem on.click={}>
+        <span class="muted">"No other chamber has a plan yet."</span>
       </menus.MenuItem>
     }
   </menus.Menu>
