@@ -6,7 +6,7 @@ import ./notebook { Exchange, Notebook }
 import ./pieces { offers_all }
 import ./question { Question }
 import ./situation { Door, Sphinx, agreed_door }
-import ./strategy { is_airtight, is_lawful, steps_in }
+import ./strategy { is_airtight, is_lawful, reachable_part, steps_in }
 import ./tablet { max_pieces }
 
 pub const max_steps = 12
@@ -90,7 +90,13 @@ pub fn Plan.set_step(edit self, route: [Reply], sphinx: Sphinx, question: Questi
 
 // Replaces the whole plan with another chamber's, less what's under each reply that can't come
 // here. Fails if this chamber can't take a step that's left.
-pub fn Plan.copy_from(edit self, source: Plan) { @root = pruned(source.root, @start()) }
+pub fn Plan.copy_from(edit self, source: Plan) {
+  spec wanted = reachable_part(source.root, (old @chamber).situations())
+  claim succeeds == is_lawful(wanted, @chamber, @chamber.situations(), @chamber.coins)
+  claim if succeeds { @root == wanted }
+
+  @root = pruned(source.root, @start())
+}
 
 fn Plan.put(edit self, route: [Reply], branch: Branch) {
   if @at(route) is none { fail Refusal.no_such_branch }
@@ -166,6 +172,10 @@ fn pruned(branch: Branch, notebook: Notebook) -> Branch {
   claim if is_lawful(branch, notebook.chamber, notebook.remaining, notebook.coins) {
     succeeds and result == branch
   }
+
+  spec wanted = reachable_part(branch, notebook.remaining)
+  claim succeeds == is_lawful(wanted, notebook.chamber, notebook.remaining, notebook.coins)
+  claim if succeeds { result == wanted }
 
   if notebook.remaining.is_empty() { return :empty }
   :step(step) = branch else return copy branch

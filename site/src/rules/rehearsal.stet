@@ -8,7 +8,7 @@ import ./judgment {
 import ./plan { Branch, Plan }
 import ./round { Round, Verdict }
 import ./situation { Situation, Word }
-import ./strategy { fate_in, is_airtight, is_lawful, left_after }
+import ./strategy { fate_in, is_airtight, is_lawful, left_after, reachable_part }
 
 // Returns none if the round refuses one of the plan's questions, which it never does.
 pub fn rehearse(plan: Plan, deal: Deal) -> Fate? {
@@ -44,6 +44,40 @@ table fate_for(verdict: Verdict) -> Fate {
   :proved => :proved
   :lucky  => :lucky
   :lost   => :lost
+}
+
+// A copy answers “would that plan work here?” truly. Nothing that it drops could have mattered, so
+// in every deal it ends as the whole of its source would, if that were followed in this chamber.
+pub proof fn a_copy_ends_as_its_source_would(source: Plan, chamber: Chamber, deal: Deal) {
+  spec situations = chamber.situations()
+
+  require chamber.admits(deal.truth)
+
+  claim fate_in(reachable_part(source.root, situations), situations, deal.truth, deal.tosses)
+    == fate_in(source.root, situations, deal.truth, deal.tosses)
+
+  dropping_changes_no_fate(source.root, situations, deal.truth, deal.tosses)
+}
+
+proof fn dropping_changes_no_fate(
+  branch: Branch,
+  remaining: [Situation],
+  truth: Situation,
+  tosses: Int,
+) {
+  require remaining.has(truth)
+  claim fate_in(reachable_part(branch, remaining), remaining, truth, tosses)
+    == fate_in(branch, remaining, truth, tosses)
+
+  :step(step) = branch else return
+  reply =
+    choice_of(truth, step.sphinx, step.question).reply(if tosses % 2 == 0 { :ka } else { :zu })
+  left = left_after(remaining, step, reply)
+  match reply {
+    :says(:ka) => dropping_changes_no_fate(step.if_ka, left, truth, tosses / 2)
+    :says(:zu) => dropping_changes_no_fate(step.if_zu, left, truth, tosses / 2)
+    :stumped => dropping_changes_no_fate(step.if_stumped, left, truth, tosses)
+  }
 }
 
 // A sure plan ends in a proof in every round, and any other plan fails to in some round.

@@ -43,6 +43,22 @@ pub spec fn steps_in(branch: Branch) -> Int {
   1 + steps_in(step.if_ka) + steps_in(step.if_zu) + steps_in(step.if_stumped)
 }
 
+// The same sphinxes, questions and doors under the same replies, less all that's under a reply that
+// can't come.
+pub spec fn reachable_part(branch: Branch, remaining: [Situation]) -> Branch {
+  claim steps_in(result) <= steps_in(branch)
+
+  if remaining.is_empty() { return :empty }
+  :step(step) = branch else return branch
+  :step(Step {
+    sphinx: step.sphinx,
+    question: step.question,
+    if_ka: reachable_part(step.if_ka, left_after(remaining, step, :says(:ka))),
+    if_zu: reachable_part(step.if_zu, left_after(remaining, step, :says(:zu))),
+    if_stumped: reachable_part(step.if_stumped, left_after(remaining, step, :stumped)),
+  })
+}
+
 // Every way through that can come ends at a door that's safe in all the situations left there.
 pub spec fn is_airtight(branch: Branch, remaining: [Situation]) -> Bool {
   remaining.is_empty() or match branch {
