@@ -18,7 +18,11 @@ pub fn Fraction.of(part: Int, whole: Int) -> Fraction {
   prove every factor in 2..=bottom { top % factor != 0 or bottom % factor != 0 } by {
     if top % factor == 0 and bottom % factor == 0 {
       division_is_unique(part, common * factor, top / factor, 0)
+
+      // The larger factor divides the whole as well as the part,
       division_is_unique(whole, common * factor, bottom / factor, 0)
+
+      // so it would have to divide `common`, which is smaller.
       prove common % (common * factor) == 0
     }
   }

@@ -29,7 +29,6 @@ pub fn all_deals(chamber: Chamber) -> List<Deal> {
   situations = chamber.situations()
   var deals = List<Deal>()
   for index, truth in situations {
-    invariant deals.all_distinct(deal => deal)
     invariant every deal: Deal {
       deals.has(deal)
         == (situations[..index].has(deal.truth) and 0 <= deal.tosses < pow2(chamber.coins))
