@@ -119,6 +119,7 @@ These hold for every question, however deeply it's nested. What a question means
 **Plans**, whose terms are defined in [strategy.stet](site/src/rules/strategy.stet).
 
 - A plan has at most 12 steps, and nothing under a reply that can't come. Each step has a coin to spend, and at most 16 pieces, of which none is struck out. A change that's refused changes nothing. That fair changes are taken, and what they keep, is only tested.
+- A copy has just its source's sphinxes, questions and doors, under the same replies, less what's under a reply that can't come here. It's refused exactly if that would break the rules above. In every deal it ends as its whole source would, if that were followed in this chamber. That the page copies the plan that was chosen, and gives the right reason for a refusal, is only tested.
 - A plan that has been read from storage is taken back exactly if it keeps those rules. Reading the text is only tested.
 - A real round takes every question that a plan asks, and ends as the judgment says that it will, whatever the deal and the picks.
 - Each chance is the exact share, in lowest terms, of the ways that a round could go: every situation that the inscription admits, with every way that one toss for each coin could fall, each counted once. The four shares add up to 1.
@@ -152,6 +153,7 @@ These hold for every question, however deeply it's nested. What a question means
 - That every chamber has a sure plan, which is made from its worked answer.
 - That planning leaves the round and its tablet alone, and shows the same whatever the deal.
 - Changing a plan, which is compared with a flat model on generated changes. So are the order of its branches, and that each reply which could come has one.
+- That copying changes no other chamber's plan, seal or record, and no round, and that one Undo takes it back. So are which chambers are offered, and what the page says of a copy.
 - That the page gives each chamber's round and plan their own tablets, which is checked after every event of every page test.
 - That a worked answer is still offered after another question, if enough coins are left.
 - That the next piece goes where the player has selected, and that a drag which is interrupted leaves nothing in the hand.
@@ -159,7 +161,7 @@ These hold for every question, however deeply it's nested. What a question means
 - That the page's text gives away nothing of the deal but the replies, until a door is opened.
 - All else that the page shows and does, including how it draws the table, the forecast and the verdict, a plan's tree and its judgment, dragging, Undo, changing chamber, keeping the seals, plans and records, the keyboard and the fit on a phone. One test reads each inscription's English off the page, and compares it with the table's rows.
 
-These conditions are checked at run time wherever they aren't proved, and would panic: a round's true situation fits its inscription, a notebook records only a question that could be asked, a round takes the question that's on its tablet, the chosen branch is in its plan, and a step's question fits back on the tablet.
+These conditions are checked at run time wherever they aren't proved, and would panic: a round's true situation fits its inscription, a notebook records only a question that could be asked, a round takes the question that's on its tablet, the chosen branch is in its plan, a step's question fits back on the tablet, and a copy is refused only for a coin or a piece.
 
 That the English of the hints and of the Rules dialog matches the code has only been checked by reading.
 
@@ -174,7 +176,7 @@ That the English of the hints and of the Rules dialog matches the code has only 
 | views/, art/ | The panels and the drawings, each beside its style sheet |
 | *.tests | The page's tests, whose shared steps are in player.tests and planner.tests |
 
-It uses Stet's look, data table, tree view, undo history, icons, dialogs, tabs, toasts and tooltips, and the drag helper of extra/sortable. It leaves these parts, which might have fitted.
+It uses Stet's look, data table, tree view, undo history, icons, dialogs, menus, tabs, toasts and tooltips, and the drag helper of extra/sortable. It leaves these parts, which might have fitted.
 
 - extra/sortable's lists and extra/tree_view draw rows, but a question has to read as one sentence, with pieces inside pieces. So the tree view draws only a plan.
 - widgets/menus has a select for options that need markup. A piece's options are single words, so it uses the browser's own.
