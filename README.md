@@ -114,19 +114,24 @@ These hold for every question, however deeply it's nested. What a question means
 
 - Only the first door that's opened counts. It loses exactly if it's the unsafe one, and is called proved exactly if it's safe in every remaining situation.
 - Every chamber can be won by proof, with its own coins and pieces. Each has a worked answer at the start. Wherever one is offered, it ends in a proof within two questions, whatever the deal, the whims and the questions that came before.
-- The page saves an ordinary seal only for a round that ended in a proof. Adding a round's seal to a list adds its own chamber, and no other gains or loses one. That the page saves that list is only tested.
 
 **Plans**, whose terms are defined in [strategy.stet](site/src/rules/strategy.stet).
 
-- A plan has at most 12 steps, and nothing under a reply that can't come. Each step has a coin to spend, and at most 16 pieces, of which none is struck out. A change that's refused changes nothing. That fair changes are taken, and what they keep, is only tested.
-- A copy has just its source's sphinxes, questions and doors, under the same replies, less what's under a reply that can't come here. It's refused exactly if that would break the rules above. In every deal it ends as its whole source would, if that were followed in this chamber. That the page copies the plan that was chosen, and gives the right reason for a refusal, is only tested.
-- A plan that has been read from storage is taken back exactly if it keeps those rules. Reading the text is only tested.
+- Every plan keeps to these limits. It has at most 12 steps, and nothing under a reply that can't come. Each step has a coin to spend, and at most 16 pieces, of which none is struck out.
+- A change that's refused leaves the plan as it was. That other changes are taken, and what they keep, is only tested.
+- A saved plan is accepted exactly if it keeps to the limits. Writing and reading its text are only tested.
+- A copy has just its source's sphinxes, questions and doors, under the same replies, less what's under a reply that can't come here. It's refused exactly if what's left would break the limits. In every deal it ends as its whole source would, if that were followed in this chamber.
 - A real round takes every question that a plan asks, and ends as the judgment says that it will, whatever the deal and the picks.
-- Each chance is the exact share, in lowest terms, of the ways that a round could go: every situation that the inscription admits, with every way that one toss for each coin could fall, each counted once. The four shares add up to 1.
-- A plan is called sure exactly if every such round ends in a proof, and exactly if its chance of proof is 1. Any other plan has a branch that's empty or holds an unproved door. That the button goes to the first is only tested.
-- A door's count is of the situations left at its branch in which it's unsafe. That those are the ones a round would have left is only tested.
-- The page saves a gold seal only for a sure plan. Adding its record changes no other chamber's, and leaves its own at the smaller of the old record and the plan's size. Adding up that size, and that the page saves the result, are only tested.
-- Saving a plan writes only under its own chamber's key.
+- The four chances are exact, are in lowest terms, and add up to 1. They count every situation that the inscription admits, and every way that the picks could fall.
+- A plan is called sure exactly if it ends in a proof whatever the deal and the picks, and exactly if its chance of proof is 1. Any other plan has a branch that's empty or holds an unproved door. That the button goes to such a branch, and to the first, is only tested.
+- A door's count is the number of situations, of those left at its branch, in which it's unsafe. That a round would have left the same ones is only tested.
+
+**Seals and records**
+
+- The page saves a seal only for a round that ended in a proof, or for a sure plan. That each of those does earn one, and that only a sure plan earns gold, are only tested.
+- Adding a round's seal marks its own chamber, and no other gains or loses one.
+- Adding a plan's record leaves its chamber with the smaller of the old record and the plan's size, and changes no other chamber's. Adding up that size is only tested.
+- Saving a plan can't overwrite a seal, a record or another chamber's plan.
 
 **The definition itself** is checked in other words, in [fairness.stet](site/src/rules/fairness.stet).
 
@@ -137,12 +142,12 @@ These hold for every question, however deeply it's nested. What a question means
 ### Where the proofs stop
 
 - They're about calls that return, so they don't rule out a panic.
-- They're about values, and not about what's drawn. Of the page's handlers they say only that rounds and whims come from the fair draws, that seals come from proofs and sure plans, and where a plan is saved. That rests on Stet's experimental model of a page.
-- They're about one round. That the page passes it the sphinx, the question and the door that the player chose, and never goes back to an older copy of it, is only tested.
+- They're about the rules, and not about what's drawn or what the browser keeps. Of the page itself they say only that deals and whims come from the fair draws, that seals come from proofs and sure plans, and where a plan is saved. That rests on Stet's experimental model of a page.
+- They're about one round or one plan. That the page uses the sphinx, question, door, branch and plan that the player chose, and never goes back to an earlier state of a round, is only tested.
 - They take Stet's random numbers to be fair.
-- A real round tosses for every question, and a stumped sphinx ignores her toss. The proofs about plans pass that toss on to the next question. That this leaves the chances as they are is tested, against rounds that try both whims at every question.
+- The proofs about plans count one random pick for each coin spent. A real round also makes a pick for a stumped sphinx, who ignores it. That this makes no difference to the chances is only tested.
 - They don't cover a seal or a record that's written into the browser's storage by hand.
-- That each chamber starts with a worked answer is worked out by the build, for all seven.
+- That each chamber starts with a worked answer is checked by trying all seven when the page is built.
 - The limit of 16 pieces is the tablet's. A round would hear a longer question, but the page asks only what's on the tablet.
 
 ## What's only tested
