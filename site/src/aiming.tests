@@ -1,0 +1,130 @@
+// Where a dragged piece lights up, and where it lands. These need layout, so they run in Chromium.
+import test_tabs { BoundingBox, BrowserTab, css, open_blank_tab, wait }
+import ./player { add, text_of }
+import ./rules/pieces { Piece }
+
+with test_tabs
+
+const door_question = "If I asked you “Is the Sun door safe?”, would you say KA?"
+
+type Pointer = mouse | finger
+
+// A place in the window.
+data Point { x: F64, y: F64 }
+
+fn open_window(pointer: Pointer, width: Int, height: Int) -> BrowserTab {
+  tab = open_blank_tab()
+  if pointer == :finger { tab.add_touch_screen() }
+  tab.resize(width, height)
+  tab.visit("/")
+  tab
+}
+
+fn middle(box: BoundingBox) -> Point {
+  Point { x: box.x + box.width / 2.0, y: box.y + box.height / 2.0 }
+}
+
+// This goes by the tray, which stays put whatever the tablet does.
+fn move_to(tab: BrowserTab, pointer: Pointer, point: Point) {
+  tray = tab.bounding_box(css(".tray"))
+  (x, y) = (point.x - tray.x, point.y - tray.y)
+  match pointer {
+    :mouse => tab.point_at(css(".tray"), x, y)
+    :finger => tab.finger_move(css(".tray"), x, y)
+  }
+}
+
+fn lift(tab: BrowserTab, pointer: Pointer, piece: Piece) {
+  button = css(".shelf button", text: piece.label)
+  tab.hover(css(".reading"))
+  match pointer {
+    :mouse => {
+      tab.point_at(button, 10.0, 10.0)
+      tab.pointer_down()
+      tab.point_at(button, 20.0, 20.0)
+    }
+    :finger => tab.finger_down(button, 10.0, 10.0)
+  }
+
+  wait(1s)
+  expect text_of(tab, ".held") == piece.label
+}
+
+fn let_go(tab: BrowserTab, pointer: Pointer) {
+  if pointer == :mouse { tab.pointer_up() } else { tab.finger_up() }
+}
+
+// The spot that's lit, such as "1.2".
+fn lit(tab: BrowserTab) -> Text? {
+  if tab.count(css(".target")) == 0 { none } else { tab.attribute(css(".target"), "data-spot") }
+}
+
+// Drops a piece at a point that's chosen once it has lifted, with a hand that shakes from none to
+// five times. The gap has to stay lit, and each drop has to give the same question.
+fn drop_shakily(tab: BrowserTab, pointer: Pointer, piece: Piece, gap: Str, aim: fn() -> Point) {
+  var outcomes = Set<Text>()
+  for shakes in 0..=5 {
+    if shakes > 0 { tab.click("Undo") }
+    lift(tab, pointer, piece)
+    point = aim()
+    for move in 0..=shakes {
+      move_to(tab, pointer, Point { ..point, x: point.x + F64(move % 2) })
+      expect lit(tab) == gap and text_of(tab, ".target") == "next piece goes here"
+    }
+
+    let_go(tab, pointer)
+    outcomes.add(text_of(tab, ".tablet"))
+  }
+
+  expect outcomes.size == 1
+}
+
+test "on a phone, a fact that's dropped on a link's gap fills it, in a round or a plan" {
+  set_time_limit(120s)
+  tab = open_window(:finger, 390, 844)
+  tab.tap(each("Round", "Plan"))
+  tab.tap("what would she say if asked")
+  drop_shakily(tab, :finger, :door, "1.1", () => middle(tab.bounding_box("Gap 1.1")))
+  expect text_of(tab, ".reading") == door_question
+}
+
+test "a fact that's dropped just beside a link fills its gap" {
+  set_time_limit(120s)
+  tab = open_window(:mouse, 1366, 768)
+  add(tab, [:would_say])
+  drop_shakily(tab, :mouse, :door, "1.1", () => {
+    link = tab.bounding_box(css(".block"))
+    Point { ..middle(link), x: link.x - 20.0 }
+  })
+
+  expect text_of(tab, ".reading") == door_question
+}
+
+test "a fact that's dropped on the last gap of a long question finishes it" {
+  set_time_limit(120s)
+  tab = open_window(:mouse, 1280, 800)
+  add(tab, [:both, :would_say, :door])
+  drop_shakily(tab, :mouse, :meaning, "1.2", () => middle(tab.bounding_box("Gap 1.2")))
+  expect text_of(tab, ".reading")
+    == "Is it true that you would say KA if asked “Is the Sun door safe?” and KA means yes?"
+}
+
+test "a fact that's dropped on the first of two gaps fills it, and every piece stays" {
+  set_time_limit(120s)
+  tab = open_window(:mouse, 1920, 1080)
+  tab.click("The Quarry")
+  add(tab, [:either, :both, :door, :meaning, :both])
+  drop_shakily(tab, :mouse, :door, "1.2.1", () => middle(tab.bounding_box("Gap 1.2.1")))
+  expect tab.count(css(".block")) == 6 and tab.is_visible("Gap 1.2.2")
+  expect text_of(tab, ".reading") == "1 gap left to fill."
+}
+
+test "a fact that's aimed at a link replaces it" {
+  tab = open_window(:mouse, 1280, 800)
+  add(tab, [:would_say])
+  lift(tab, :mouse, :door)
+  move_to(tab, :mouse, middle(tab.bounding_box("Select piece 1")))
+  expect lit(tab) == "1"
+  tab.pointer_up()
+  expect text_of(tab, ".reading") == "Is the Sun door safe?"
+}
