@@ -1,7 +1,10 @@
 // Where a dragged piece lights up, and where it lands. These need layout, so they run in Chromium.
+import random
 import test_tabs { BoundingBox, BrowserTab, css, open_blank_tab, wait }
 import ./player { add, text_of }
+import ./rules/draft { Draft, Spot, spot_name }
 import ./rules/pieces { Piece }
+import ./rules/tablet { Tablet }
 
 with test_tabs
 
@@ -127,4 +130,68 @@ test "a fact that's aimed at a link replaces it" {
   expect lit(tab) == "1"
   tab.pointer_up()
   expect text_of(tab, ".reading") == "Is the Sun door safe?"
+}
+
+fn layout(tab: BrowserTab) -> List<BoundingBox> { tab.bounding_boxes(css(".tablet, [data-spot]")) }
+
+// The button that selects a piece or a gap.
+fn handle_of(spot: Spot) -> Text {
+  css("[aria-label='Gap {spot_name(spot)}'], [aria-label='Select piece {spot_name(spot)}']")
+}
+
+// Whether the page's tablet has a draft's facts, links and gaps, each in its place.
+fn shows(tab: BrowserTab, draft: Draft) -> Bool {
+  tab.count(css("[data-spot]")) == draft.spots().size and draft.spots().all(spot => {
+    kind = match draft.at(spot) {
+      some(:gap) => ".gap"
+      some(:fact(_)) => ".piece-fact"
+      else => ".block:not(.piece-fact)"
+    }
+
+    tab.count(css("{kind}[data-spot='{spot_name(spot)}']")) == 1
+  })
+}
+
+test "whatever the question and the window, a piece lights what it's over, and lands there" {
+  set_time_limit(120s)
+  width = each(360, 700, 1280, 1920)
+  tab = open_window(:mouse, width, 2000)
+  var rng = random.new(u64(width)), model = Tablet(:gate)
+  for turn in 0..6 {
+    // Two in three are links, or the question would seldom grow.
+    stock = Piece.all.filter(piece => piece.is_fact() == (turn % 3 == 2))
+    (piece, spots) = (stock[rng.below(stock.size)], model.draft.spots())
+    aimed = spots[rng.below(spots.size)]
+    wait(1s)
+    at_rest = layout(tab)
+
+    lift(tab, :mouse, piece)
+    for spot in spots + [aimed] {
+      move_to(tab, :mouse, middle(tab.bounding_box(handle_of(spot))))
+      expect lit(tab) == spot_name(spot) and layout(tab) == at_rest
+    }
+
+    tab.pointer_up()
+    model.snap(piece, aimed)
+    expect shows(tab, model.draft)
+  }
+}
+
+test "if the tablet changes under a pointer that's still, a piece lands on what's lit by then" {
+  set_time_limit(120s)
+  (button, left) = each(
+    ("Undo", Piece.both.blank()),
+    ("Clear", Draft.gap),
+    ("Remove piece 1", Piece.would_say.blank()),
+  )
+  tab = open_window(:mouse, 1280, 2000)
+  add(tab, [:both, :would_say])
+  lift(tab, :mouse, :door)
+  move_to(tab, :mouse, middle(tab.bounding_box("Gap 1.2")))
+  tab.press_in(button, "enter")
+  wait(1s)
+  lit_spot = left.spots().first_where(spot => lit(tab) == spot_name(spot))
+    else panic("the piece is over the tablet, so something is lit")
+  tab.pointer_up()
+  expect left.replaced(lit_spot, Piece.door.blank()) is some(wanted) and shows(tab, wanted)
 }
