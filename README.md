@@ -26,6 +26,7 @@ It's written in Stet, whose pages are experimental, and it has been tried only i
 - Only a proof or a sure plan earns a seal, and every chamber can be won by either.
 - A deal can be any situation that the inscription's words allow, and they're all equally likely.
 - The forecast never promises what the reply doesn't give.
+- A dropped piece goes to the place that was lit as it was let go, and nowhere else. Lighting a place moves nothing, so it stays lit while the pointer is over it.
 - A piece that's struck out in a chamber doesn't lift when it's dragged, and trying changes nothing. It can't get into a question in any other way, so no sphinx there ever hears it.
 - Any question that fits on the tablet and uses only the chamber's own pieces can be asked, while there's a coin left and no door is open.
 - A round doesn't outlast a reload. A new deal starts with an empty tablet, and leaves the plan alone.

@@ -20,6 +20,7 @@ fn open_window(pointer: Pointer, width: Int, height: Int) -> BrowserTab {
   if pointer == :finger { tab.add_touch_screen() }
   tab.resize(width, height)
   tab.visit("/")
+  tab.set_frame_rate(4)
   tab
 }
 
@@ -187,7 +188,7 @@ test "if the tablet changes under a pointer that's still, a piece lands on what'
   tab = open_window(:mouse, 1280, 2000)
   add(tab, [:both, :would_say])
   lift(tab, :mouse, :door)
-  move_to(tab, :mouse, middle(tab.bounding_box("Gap 1.2")))
+  move_to(tab, :mouse, middle(tab.bounding_box("Gap 1.1.1")))
   tab.press_in(button, "enter")
   wait(1s)
   lit_spot = left.spots().first_where(spot => lit(tab) == spot_name(spot))

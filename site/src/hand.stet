@@ -7,12 +7,12 @@ import ./rules/pieces { Piece }
 
 pub var held: Piece? = none
 
-// The spot that the piece would snap to if it were let go now.
+// The spot that's lit, which the piece would snap to if it were let go now.
 pub var aim: Spot? = none
 
 live drag = dragging.drag<Piece>(
   on.lift: lift(value),
-  on.follow: @aim = spot_under_pointer(),
+  on.follow: take_aim(),
   on.drop: drop(),
   on.cancel: let_go(),
 )
@@ -30,6 +30,7 @@ fn lift(piece: Piece) {
   }
 
   @held = piece
+  take_aim()
 
   // Otherwise, putting a piece back where it came from would click it.
   @drag.capture_in(document.element("section#builder"))
@@ -43,8 +44,21 @@ task cancel_on_escape {
   let_go()
 }
 
+// The page can scroll, or the tablet can change, under a pointer that's still.
+task keep_aim {
+  run while @held is not none
+
+  loop {
+    _ = await Window.next_frame()
+    take_aim()
+  }
+}
+
+fn take_aim() { @aim = spot_under_pointer() }
+
+// This goes by what's lit, and doesn't look under the pointer again.
 fn drop() {
-  if @held is some(piece) and spot_under_pointer() is some(spot) { game.snap_piece(piece, spot) }
+  if @held is some(piece) and @aim is some(spot) { game.snap_piece(piece, spot) }
   let_go()
 }
 

@@ -23,6 +23,8 @@
 .tool:is(:hover, :focus-visible, [aria-pressed="true"]) { opacity: 1 }
 
 .gap {
+  display: grid;
+  place-items: center;
   min-width: 4.5rem;
   padding: 0.35rem 0.9rem;
   border: 2px dashed #ffffff66;
@@ -33,6 +35,11 @@
   text-align: center;
   cursor: pointer;
 }
+
+/* Lighting a place mustn't move anything, or it could slip from under the pointer. So a gap always
+   has room for its longer label. */
+.gap::before { content: attr(data-invitation); visibility: hidden }
+.gap::before, .gap > span { grid-area: 1 / 1 }
 
 .gap.target { border-color: var(--gold); color: var(--gold) }
 .block.target { outline: 3px solid var(--gold); box-shadow: 0 0 14px var(--gold) }

@@ -6,6 +6,8 @@ import ../rules/draft { Draft, Spot, spot_name }
 import ../rules/question { Fact, Who }
 import ../rules/situation { Door, Nature, Word }
 
+const invitation = "next piece goes here"
+
 pub view Block(part: Draft, spot: Spot) {
   live name = spot_name(spot)
   live is_target = spot == (if hand.held is none { game.tablet.target() } else { hand.aim })
@@ -15,11 +17,12 @@ pub view Block(part: Draft, spot: Spot) {
       class="plain gap"
       class.target={@is_target}
       data-spot={@name}
+      data-invitation={invitation}
       aria-label="Gap {@name}"
       aria-pressed={@is_target}
       on.click={game.toggle_selection(spot)}
     >
-      if @is_target { "next piece goes here" } else { "gap" }
+      <span>{if @is_target { invitation } else { "gap" }}</span>
     </button>
   } else {
     <div
