@@ -196,3 +196,29 @@ test "if the tablet changes under a pointer that's still, a piece lands on what'
   tab.pointer_up()
   expect left.replaced(lit_spot, Piece.door.blank()) is some(wanted) and shows(tab, wanted)
 }
+
+fn carry_to_bare_tablet(tab: BrowserTab, piece: Piece) {
+  lift(tab, :mouse, piece)
+  tab.point_at(css(".tablet"), 6.0, 6.0)
+}
+
+test "with no gap or selection, the bare tablet takes a link, and a fact only in place of one" {
+  tab = open_window(:mouse, 1280, 800)
+  add(tab, [:door])
+  carry_to_bare_tablet(tab, :denial)
+  expect lit(tab) == "1"
+  tab.pointer_up()
+  expect text_of(tab, ".reading") == "Is it true that the Sun door is not safe?"
+
+  carry_to_bare_tablet(tab, :meaning)
+  expect lit(tab) is none
+  tab.pointer_up()
+  expect text_of(tab, ".reading") == "Is it true that the Sun door is not safe?"
+  expect tab.has_text(css(".toasts"), "There’s no gap for that.")
+
+  tab.click("Undo")
+  carry_to_bare_tablet(tab, :meaning)
+  expect lit(tab) == "1"
+  tab.pointer_up()
+  expect text_of(tab, ".reading") == "Does KA mean yes?"
+}
