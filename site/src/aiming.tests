@@ -222,3 +222,42 @@ test "with no gap or selection, the bare tablet takes a link, and a fact only in
   tab.pointer_up()
   expect text_of(tab, ".reading") == "Does KA mean yes?"
 }
+
+// Between them, these have gaps or none, room or none, and one piece or several.
+const tablets: List<List<Piece>> = [
+  [],
+  [:door],
+  [:both, :door],
+  [:both, :door, :door],
+  List.filled(15, Piece.denial),
+  List.filled(15, Piece.denial) + [Piece.door],
+]
+
+test "on any tablet, a drop on the bare part does what a click does, and lights just that place" {
+  set_time_limit(120s)
+  (built, piece) = (each(tablets), each(Piece.meaning, Piece.either))
+  (clicked, dropped) = (open_window(:mouse, 1280, 2000), open_window(:mouse, 1280, 2000))
+  var model = Tablet(:gate)
+  for next in built { model.add(next) }
+  add(clicked, built + [piece])
+  add(dropped, built)
+
+  carry_to_bare_tablet(dropped, piece)
+  light = lit(dropped)
+  spot = model.draft.spots().first_where(spot => light == spot_name(spot))
+  dropped.pointer_up()
+  expect (spot is none) == clicked.is_visible("Dismiss")
+  expect text_of(dropped, ".tablet, .toast") == text_of(clicked, ".tablet, .toast")
+  if spot is some(lit_spot) { model.snap(piece, lit_spot) }
+  expect shows(dropped, model.draft)
+}
+
+test "a place that would refuse a piece isn't lit, and the drop says why" {
+  tab = open_window(:mouse, 1280, 2000)
+  add(tab, List.filled(7, Piece.both))
+  lift(tab, :mouse, :either)
+  move_to(tab, :mouse, middle(tab.bounding_box("Gap 1.2")))
+  expect lit(tab) is none
+  tab.pointer_up()
+  expect tab.count(css(".block")) == 7 and tab.has_text(css(".toasts"), "The tablet is full.")
+}
