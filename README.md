@@ -50,7 +50,8 @@ SPEC.md leaves these open, and this is how they were decided.
 - A sphinx who'd be stumped wouldn't say either word. Inside “if I asked Bast”, “you” means Bast.
 - Being stumped is evidence, so it strikes out the situations in which she would have answered.
 - A question has at most 16 pieces.
-- A piece that's clicked, or dropped on the bare tablet, goes to the selected piece or gap, or else to the first gap. Setting a field keeps the selection, and any other change to the question ends it.
+- A piece that's clicked, or dropped on the bare tablet, goes to the selected piece or gap, or else to the first gap. With neither, a link goes round the whole question, and a fact replaces a lone fact or is refused. Setting a field keeps the selection, and any other change to the question ends it.
+- Where a piece would be refused, nothing is lit, and dropping it there says why in the words that a click would.
 - If you change chamber in the middle of a drag, and drop a piece where it's struck out, the tablet refuses it and says why.
 
 ## Plans
@@ -104,6 +105,7 @@ These hold for every question, however deeply it's nested. What a question means
 
 - It never holds more than 16 pieces and gaps, or a piece that's struck out in the chamber that it was made for.
 - It takes any other question that's laid on it whole, and gives that same question back to be asked. Building one a piece at a time is only tested.
+- It names a place for a piece exactly if it would take the piece, and a drop then changes that place alone. For a piece that's aimed at a piece or a gap, it names no other. Which place it names for the bare tablet, what the pointer is over, and that the named place is the lit one are only tested.
 
 **The table and the forecast**
 
@@ -162,7 +164,7 @@ These hold for every question, however deeply it's nested. What a question means
 - That copying changes no other chamber's plan, seal or record, and no round, and that one Undo takes it back. So are which chambers are offered, and what the page says of a copy.
 - That the page gives each chamber's round and plan their own tablets, which is checked after every event of every page test.
 - That a worked answer is still offered after another question, if enough coins are left.
-- That the next piece goes where the player has selected, and that a drag which is interrupted leaves nothing in the hand.
+- That the next piece goes where the player has selected, that lighting a place moves nothing, that a drop on the bare tablet matches a click, and that a drag which is interrupted leaves nothing in the hand.
 - That a tooltip never takes a click, and that its words can be read without a mouse. A medallion's is the exception: the keyboard gets a chamber's name by going there.
 - That the page's text gives away nothing of the deal but the replies, until a door is opened.
 - All else that the page shows and does, including how it draws the table, the forecast and the verdict, a plan's tree and its judgment, dragging, Undo, changing chamber, keeping the seals, plans and records, the keyboard and the fit on a phone. One test reads each inscription's English off the page, and compares it with the table's rows.

@@ -11,7 +11,7 @@ import ./rules/pieces { Piece }
 import ./rules/question { Question }
 import ./rules/round { Round }
 import ./rules/situation { Door, Sphinx, agreed_door }
-import ./rules/tablet { Refusal, Tablet }
+import ./rules/tablet { Aim, Refusal, Tablet }
 
 // A round, with all that the player has set up around it.
 data Visit { round: Round, bench: Bench, hints_read: Int = 0 }
@@ -95,7 +95,7 @@ pub action open_door(door: Door) {
 
 pub fn add_piece(piece: Piece) { change_tablet(it => it.add(piece)) }
 
-pub fn snap_piece(piece: Piece, spot: Spot) { change_tablet(it => it.snap(piece, spot)) }
+pub fn drop_piece(piece: Piece, aim: Aim) { change_tablet(it => it.drop(piece, aim)) }
 
 pub fn remove_piece(spot: Spot) { change_tablet(it => it.remove(spot)) }
 

@@ -2,13 +2,20 @@
 import browser
 import extra/sortable/dragging
 import ./game
-import ./rules/draft { Spot, spot_name }
+import ./rules/draft { spot_name }
 import ./rules/pieces { Piece }
+import ./rules/tablet { Aim }
 
 pub var held: Piece? = none
 
-// The spot that's lit, which the piece would snap to if it were let go now.
-pub var aim: Spot? = none
+var aim: Aim? = none
+
+// The spot that the piece would snap to if it were let go now.
+pub live lit = if @held is some(piece) and @aim is some(aim) {
+  game.tablet.landing(piece, aim)
+} else {
+  none
+}
 
 live drag = dragging.drag<Piece>(
   on.lift: lift(value),
@@ -54,22 +61,21 @@ task keep_aim {
   }
 }
 
-fn take_aim() { @aim = spot_under_pointer() }
+fn take_aim() { @aim = under_pointer() }
 
-// This goes by what's lit, and doesn't look under the pointer again.
+// This doesn't look under the pointer again, so the piece goes to what's lit.
 fn drop() {
-  if @held is some(piece) and @aim is some(spot) { game.snap_piece(piece, spot) }
+  if @held is some(piece) and @aim is some(aim) { game.drop_piece(piece, aim) }
   let_go()
 }
 
 fn let_go() { (@held, @aim) = (none, none) }
 
-fn spot_under_pointer() -> Spot? {
+fn under_pointer() -> Aim? {
   element = try document.element_from_point(@pointer.x, @pointer.y)
   if element.closest("[data-spot]")?.get_attribute("data-spot") is some(name) {
-    return game.tablet.draft.spots().first_where(spot => spot_name(spot) == name)
+    return :spot(try game.tablet.draft.spots().first_where(spot => spot_name(spot) == name))
   }
 
-  // The bare tablet counts as the place where the next piece goes, so that needs no careful aim.
-  if element.closest(".tablet") is none { none } else { game.tablet.target() }
+  if element.closest(".tablet") is none { none } else { :bare_tablet }
 }

@@ -9,6 +9,9 @@ pub const max_pieces = 16
 
 pub type Refusal = full | no_gap | no_such_spot | struck_out
 
+// What a piece is dropped on. The bare tablet takes it as it takes a click.
+pub type Aim = spot(Spot) | bare_tablet
+
 pub type Tablet {
   pub readonly chamber: Chamber,
   pub readonly draft: Draft = :gap,
@@ -28,14 +31,42 @@ pub fn Tablet.target(self) -> Spot? {
   if @selected is some(spot) { spot } else { @draft.gaps().first() }
 }
 
-// Adds a piece at the target. Without one, a joining piece goes round the whole question. A fact
-// may replace a lone fact, but it's refused if it would wipe out more than that.
+// Adds a piece that's clicked.
 pub fn Tablet.add(edit self, piece: Piece) {
   claim if fails { identical(self, old self) }
 
+  @drop(piece, :bare_tablet)
+}
+
+pub fn Tablet.drop(edit self, piece: Piece, aim: Aim) {
+  // It goes where `landing` said that it would, and nowhere else.
+  claim match (old self).landing(piece, aim) {
+    some(spot) => succeeds
+      and (old @draft).at(spot) is some(there)
+      and (old @draft).replaced(spot, piece.blank().with_part(0, there)) == @draft
+    none => fails and identical(self, old self)
+  }
+
+  @snap(piece, @spot_for(piece, aim))
+}
+
+// Where a piece would go if it were dropped, or none if it would be refused.
+pub fn Tablet.landing(self, piece: Piece, aim: Aim) -> Spot? {
+  claim if aim is :spot(aimed) and result is some(spot) { spot == aimed }
+
+  spot = @spot_for(piece, aim) catch _ { return none }
+  var trial = copy self
+  trial.snap(piece, spot) catch _ { return none }
+  spot
+}
+
+// With no spot of its own, a piece goes to the target. Without one, a joining piece goes round the
+// whole question. A fact may replace a lone fact, but it's refused if it would wipe out more.
+fn Tablet.spot_for(self, piece: Piece, aim: Aim) -> Spot {
+  if aim is :spot(spot) { return spot }
   target = @target()
   if target is none and piece.is_fact() and @draft is not :fact(_) { fail Refusal.no_gap }
-  @snap(piece, target else [])
+  target else []
 }
 
 // A fact takes the place of what's at the spot, and a joining piece goes round it.

@@ -10,7 +10,7 @@ const invitation = "next piece goes here"
 
 pub view Block(part: Draft, spot: Spot) {
   live name = spot_name(spot)
-  live is_target = spot == (if hand.held is none { game.tablet.target() } else { hand.aim })
+  live is_target = spot == (if hand.held is none { game.tablet.target() } else { hand.lit })
 
   if part is :gap {
     <button
@@ -22,7 +22,9 @@ pub view Block(part: Draft, spot: Spot) {
       aria-pressed={@is_target}
       on.click={game.toggle_selection(spot)}
     >
-      <span>{if @is_target { invitation } else { "gap" }}</span>
+      <span>
+        {if @is_target { invitation } else { "gap" }}
+      </span>
     </button>
   } else {
     <div
