@@ -43,7 +43,11 @@ pub fn Edit.route_in(self, plan: Plan) -> Route {
 
 pub fn Edit.apply(self, edit plan: Plan) {
   route = @route_in(plan)
-  match @change {
+  @change.apply_at(edit plan, route)
+}
+
+pub fn Change.apply_at(self, edit plan: Plan, route: Route) {
+  match self {
     :empty => plan.empty(route)
     :door(door) => plan.set_door(route, door)
     :step(sphinx, asking) => plan.set_step(route, sphinx, asking.question())
