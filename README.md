@@ -74,7 +74,7 @@ A round can be won by a good deal. A plan has no deal: it says what to do after 
 
 These details were left open, and this is how they were decided.
 
-- “Ask Asha here” confirms a step. Choosing another branch, or changing this one, drops a question that wasn't confirmed. Going to the round or to another chamber doesn't.
+- “Ask Asha here” confirms a step. A question that wasn't confirmed is dropped when another branch is chosen, when a plan is copied here, and when its own branch gets another door or step, is emptied or is gone. It stays, with its Undo, through a button that changes nothing, another tab's change to any other branch, and a visit to the round or to another chamber.
 - A plan has one Undo. It first takes back work on the tablet since the branch was chosen or changed, and then the plan's changes, going to each one's branch. It doesn't outlast a reload.
 - A branch with no coin left has no tablet, and says why.
 - The Plan tab stays on from chamber to chamber, and a reload goes back to the round. A hint that's read in the round is open in the plan too, but not the other way round.
@@ -161,6 +161,7 @@ These hold for every question, however deeply it's nested. What a question means
 - That every chamber has a sure plan, which is made from its worked answer.
 - That planning leaves the round and its tablet alone, and shows the same whatever the deal.
 - Changing a plan, which is compared with a flat model on generated changes. So are the order of its branches, and that each reply which could come has one.
+- When a question that wasn't confirmed stays, which is tried on generated choices and changes, here and in another tab.
 - That copying changes no other chamber's plan, seal or record, and no round, and that one Undo takes it back. So are which chambers are offered, and what the page says of a copy.
 - That the page gives each chamber's round and plan their own tablets, which is checked after every event of every page test.
 - That a worked answer is still offered after another question, if enough coins are left.

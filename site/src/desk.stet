@@ -30,11 +30,13 @@ pub fn Desk.choose(edit self, route: Route) {
   @lay_out_step()
 }
 
-// Changes the chosen branch, which leaves the way to it as it was.
+// Changes the chosen branch, which leaves the way to it as it was. If it comes out the same, a
+// question that's being built stays.
 pub fn Desk.change(edit self, change: fn(edit Plan, Route) fails Refusal) {
   var changed = @plan
   change(edit changed, @chosen)
-  if changed != @plan { @history.record(Version { plan: @plan, chosen: @chosen }) }
+  if changed == @plan { return }
+  @history.record(Version { plan: @plan, chosen: @chosen })
   @plan = changed
   @lay_out_step()
 }
@@ -52,7 +54,7 @@ pub fn Desk.copy_from(edit self, source: Plan) {
 // Another tab has changed the plan, and Undo mustn't erase its work. A question that's being built
 // here stays, unless its own branch has changed.
 pub fn Desk.take_in(edit self, plan: Plan) {
-  (was, now) = (@place().branch, plan.at(@chosen)?.branch)
+  (was, now) = (@place().branch.alone(), plan.at(@chosen)?.branch.alone())
   @history.clear()
   @plan = plan
   if now is none { @chosen = [] }

@@ -128,6 +128,12 @@ pub fn Step.exchange(self, reply: Reply) -> Exchange {
 
 fn pieces_in(question: Question) -> Int { Draft.of(question).spots().size }
 
+// What a branch itself holds, without what's under it.
+pub fn Branch.alone(self) -> Branch {
+  :step(step) = self else return copy self
+  :step(Step { sphinx: step.sphinx, question: step.question })
+}
+
 fn Branch.steps(self) -> List<Step> {
   claim result.size == steps_in(self)
 
