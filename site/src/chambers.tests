@@ -1,16 +1,9 @@
-import test_tabs { BrowserTab, css, open_tab }
-import ./player { add, open_door, text_of }
+import test_tabs { css, open_tab }
+import ./player { add, open_door, prove_through_asha, text_of }
 import ./rules/chambers { Chamber }
 import ./rules/pieces { Piece }
 
 with test_tabs
-
-// One question is enough wherever Asha is known not to be whimsical.
-fn prove_through_asha(tab: BrowserTab) {
-  add(tab, [:would_say, :door])
-  tab.click("Ask Asha")
-  open_door(tab, if text_of(tab, ".bubble") == "KA" { :sun } else { :moon })
-}
 
 test "each chamber has its own coins, inscription and situations" {
   tab = open_tab("/")

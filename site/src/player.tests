@@ -21,6 +21,13 @@ pub fn add(tab: BrowserTab, chosen: [Piece]) {
   for piece in chosen { tab.press_in(piece.label, "enter") }
 }
 
+// One question is enough wherever Asha is known not to be whimsical.
+pub fn prove_through_asha(tab: BrowserTab) {
+  add(tab, [:would_say, :door])
+  tab.click("Ask Asha")
+  open_door(tab, if text_of(tab, ".bubble") == "KA" { :sun } else { :moon })
+}
+
 // One of the fields of the piece at a spot, such as "1.2".
 pub fn field_of(spot: Str, field: Str) -> Text {
   (words, select) = ("[data-spot='{spot}'] > .words", "select[aria-label={field}]")
