@@ -1,6 +1,6 @@
 // Seals and records that were earned while the browser's storage was full.
-import test_tabs { css, open_tab }
-import ./planner { odds, open_plan, plan_in_two_pieces, put_door }
+import test_tabs { BrowserTab, css, open_tab }
+import ./planner { ask_for_the_door, choose, lines, odds, open_plan, plan_in_two_pieces, put_door }
 import ./player { prove_through_asha, text_of }
 
 with test_tabs
@@ -32,4 +32,115 @@ test "a plain seal that couldn't be saved is saved with the next plan" {
 
   tab.reload()
   expect tab.is_visible("The Mirrors, proved") and tab.is_visible("The Gate, gold seal")
+}
+
+type Deed = plan | seal | gold
+
+fn perform(tab: BrowserTab, deed: Deed) {
+  tab.click(if deed == :seal { "Round" } else { "Plan" })
+  match deed {
+    :plan => tab.click("Sun door here")
+    :seal => prove_through_asha(tab)
+    :gold => plan_in_two_pieces(tab)
+  }
+}
+
+// A tab that's frozen misses another's saves.
+type OtherTab = idle | heard | missed
+
+test "whatever is saved next, a reload has every seal that showed, and another tab's too" {
+  set_time_limit(120s)
+  (unsaved, other, next) = (each(Deed.seal, Deed.gold), each(OtherTab.all), each(Deed.all))
+  tab = open_tab("/")
+  tab.set_storage_full(true)
+  perform(tab, unsaved)
+  tab.set_storage_full(false)
+  if other != :idle {
+    tab.store(:local, "seals", `{"chambers":["silence"]}`, is_heard: other == :heard)
+    tab.store(:local, "gold", `{"smallest":[["serpent",7]]}`, is_heard: other == :heard)
+  }
+
+  tab.click("The Mirrors")
+  perform(tab, next)
+  tab.reload()
+  var deeds: List<(Text, Deed)> = [("I", unsaved), ("II", next)]
+  if other != :idle { deeds += [("VI", :seal), ("VII", :gold)] }
+  expect tab.texts(css(".sealed")) == deeds.filter(deed => deed.1 != :plan).map(deed => deed.0)
+  expect tab.texts(css(".gilded")) == deeds.filter(deed => deed.1 == :gold).map(deed => deed.0)
+}
+
+test "a save in another tab keeps this tab's seal too" {
+  set_time_limit(120s)
+  (first, second) = (open_tab("/"), open_tab("/"))
+  first.set_storage_full(true)
+  perform(first, each(Deed.seal, Deed.gold))
+  first.set_storage_full(false)
+  second.click("The Mirrors")
+  perform(second, each(Deed.all))
+  shown = text_of(first, ".corridor")
+  expect first.count(css(".sealed")) > 0 and text_of(second, ".corridor") == shown
+  first.reload()
+  expect text_of(first, ".corridor") == shown
+}
+
+test "of an unsaved record and another tab's, the smaller is kept" {
+  (theirs, wanted) = each((1, "1 piece"), (5, "2 pieces"))
+  tab = open_plan("The Gate")
+  tab.set_storage_full(true)
+  plan_in_two_pieces(tab)
+  tab.set_storage_full(false)
+  tab.store(:local, "gold", "\{\"smallest\":[[\"gate\",{theirs}]]}", is_heard: false)
+  put_door(tab, "KA", "Moon")
+  tab.reload()
+  tab.click("The Gate, gold seal")
+  expect text_of(tab, ".record") == "Gold seal. Smallest sure plan: {wanted}."
+}
+
+// What Chromium lets a site keep, counting keys and values.
+const storage_size = 5 * 1024 * 1024
+
+// Unlike `set_storage_full`, this still lets a value be replaced by one that's no longer.
+fn fill_to_the_brim(tab: BrowserTab) {
+  used = tab.stored_keys(:local).sum(key => key.size + (tab.stored(:local, key) else "").size)
+  tab.store(:local, "x", "x".repeat(storage_size - used - 1))
+}
+
+// Leaves The Gate with a saved plan that isn't sure, and no room for anything more.
+fn open_at_the_brim() -> BrowserTab {
+  tab = open_plan("The Gate")
+  ask_for_the_door(tab, "Asha")
+  for reply in ["KA", "ZU"] { put_door(tab, reply, "Moon") }
+  fill_to_the_brim(tab)
+  tab
+}
+
+test "with room for a plan but not for a seal, neither is kept until the plan makes room" {
+  set_time_limit(120s)
+  tab = open_at_the_brim()
+  earlier = tab.stored(:local, "plan/gate")
+  tab.click("The Mirrors")
+  perform(tab, :seal)
+  tab.click("The Gate")
+  tab.click("Plan")
+  put_door(tab, "ZU", "Sun")
+  expect tab.stored(:local, "plan/gate") == earlier and tab.stored(:local, "seals") is none
+  expect tab.has_text(css(".toasts"), "won’t outlast a reload")
+
+  choose(tab, "")
+  tab.click("Empty this branch")
+  tab.reload()
+  tab.click("Plan")
+  expect lines(tab).size == 1 and tab.is_visible("The Mirrors, proved")
+}
+
+test "a sure plan is kept with no room for its gold, and isn't spoiled at the cost of that" {
+  set_time_limit(120s)
+  tab = open_at_the_brim()
+  put_door(tab, "KA", "Sun")
+  put_door(tab, "ZU", "Sun")
+  expect tab.stored(:local, "gold") is none
+  tab.reload()
+  tab.click("The Gate, gold seal")
+  tab.click("Plan")
+  expect odds(tab) == "1, 0, 0, 0"
 }
