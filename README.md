@@ -16,7 +16,7 @@ It's written in Stet, whose pages are experimental, and it has been tried only i
 
 ## An open question for the owner
 
-**What should a copy do with a step that this chamber can't take?** A plan from another chamber may use a piece that's struck out here, or ask where no coin would be left here. The ticket doesn't say, and a plan must never ask what a round would refuse. Today the whole copy is refused, with the reason, as any other such change is. It could instead leave that step's branch empty, but then copying a one-step plan could replace a good plan with nothing.
+**What should happen if storage has room for the plain seals or for the gold ones, but not for both?** They're saved apart, so with only a few dozen characters free, one kind can be saved and the other not. A reload then loses a seal that was showing at that save. Today the page keeps what fits, says that it couldn't save, and tries again at the next save. It could instead take back the kind that fitted, but a reload would then lose both.
 
 ## The rules that it keeps
 
@@ -24,6 +24,7 @@ It's written in Stet, whose pages are experimental, and it has been tried only i
 - A question with no consistent answer stumps the sphinx, and is refunded, however often.
 - A win is proved only when all the remaining situations share the same safe door.
 - Only a proof or a sure plan earns a seal, and every chamber can be won by either.
+- Once anything has been saved, a reload loses no seal or record that was showing then, and no save costs one that another tab has earned. The one exception is in the question above.
 - A deal can be any situation that the inscription's words allow, and they're all equally likely.
 - The forecast never promises what the reply doesn't give.
 - A dropped piece goes to the place that was lit as it was let go, and nowhere else. Lighting a place moves nothing, so it stays lit while the pointer is over it.
@@ -79,7 +80,8 @@ These details were left open, and this is how they were decided.
 - A branch with no coin left has no tablet, and says why.
 - The Plan tab stays on from chamber to chamber, and a reload goes back to the round. A hint that's read in the round is open in the plan too, but not the other way round.
 - Browser tabs share their plans. A change from another tab ends Undo for that plan, which would otherwise erase it.
-- If the browser won't save a plan, the page says so, and keeps it until it's reloaded.
+- If the browser won't save a plan, a seal or a record, the page says so, and keeps it until it's reloaded. Every seal and record that shows is saved with the next plan, seal or record, and also as soon as another tab saves anything.
+- If there's room for a changed plan but not for the seals that show, the change isn't saved either, and the page says so. A sure plan needs no room for its own gold, which it earns again at a reload.
 - A copy is refused if a step that can be reached here has a struck-out piece, or no coin to spend. The page says which, and nothing changes. A step under a reply that can't come is just dropped.
 - Undoing a copy goes back to the branch that was chosen before it. A copy takes one Undo even if the plan was the same already. As with any change, Undo takes back neither a gold seal nor a record, and doesn't bring back a question that wasn't confirmed.
 - The page says that something was dropped only if a step or a door was, and not for an empty branch.
@@ -131,7 +133,8 @@ These hold for every question, however deeply it's nested. What a question means
 
 **Seals and records**
 
-- The page saves a seal only for a round that ended in a proof, or for a sure plan. That each of those does earn one, and that only a sure plan earns gold, are only tested.
+- A seal is awarded only for a round that ended in a proof, or for a sure plan, and just one function saves seals. That each of those does earn one, that only a sure plan earns gold, and that the function saves only what was awarded or was saved before, are only tested.
+- Putting this tab's seals and records together with the browser's loses none, makes none up, and keeps the smaller record. No plan is counted as saved without a try at saving them. That they're then there after a reload is only tested.
 - Adding a round's seal marks its own chamber, and no other gains or loses one.
 - Adding a plan's record leaves its chamber with the smaller of the old record and the plan's size, and changes no other chamber's. Adding up that size is only tested.
 - Saving a plan can't overwrite a seal, a record or another chamber's plan.

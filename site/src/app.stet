@@ -25,8 +25,11 @@ claim never uses Notebook.new except [Round.deal, Plan.start]
 claim never uses Round.ask except [Round.toss_and_ask]
 
 // Only a proof earns a seal, and only a sure plan earns gold. `award` and `award_gold` take nothing
-// less, and all else that's saved is a plan.
-claim never uses Storage.set except [seals.award, seals.award_gold, plans.save]
+// less, `save_shown` can't be handed any other, and all else that's saved is a plan.
+claim never uses Storage.set except [seals.save_shown, plans.save]
+
+// Wherever a plan is saved, so are the seals that show.
+claim never uses plans.save except [planning.save_with_seals]
 
 view Page() {
   <div class="page">

@@ -101,11 +101,23 @@ task gild_saved_plans {
 fn keep() {
   gild(@plan)
   if @plan == @saved[Int(@plan.chamber)] { return }
-  if plans.save(@plan) {
+  if save_with_seals(@plan) {
     @saved[Int(@plan.chamber)] = @plan
   } else {
     toasts.show("Your browser wouldn’t keep this plan, so it won’t outlast a reload.")
   }
+}
+
+// The plan goes first, since a smaller one may make room for the seals. If there's still none, the
+// earlier plan is put back, or a reload would keep this change and lose a seal from before it.
+fn save_with_seals(plan: Plan) -> Bool {
+  claim if result { seals.save_shown called }
+
+  if not plans.save(plan) { return false }
+  seals.save_shown()
+  if seals.would_outlast_reload(plan) { return true }
+  is_put_back = plans.save(@saved[Int(plan.chamber)])
+  not is_put_back
 }
 
 fn take_in_changes() {

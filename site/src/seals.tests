@@ -77,10 +77,10 @@ test "a save in another tab keeps this tab's seal too" {
   first.set_storage_full(false)
   second.click("The Mirrors")
   perform(second, each(Deed.all))
-  shown = text_of(first, ".corridor")
-  expect first.count(css(".sealed")) > 0 and text_of(second, ".corridor") == shown
+  medallions = text_of(first, ".corridor")
+  expect first.count(css(".sealed")) > 0 and text_of(second, ".corridor") == medallions
   first.reload()
-  expect text_of(first, ".corridor") == shown
+  expect text_of(first, ".corridor") == medallions
 }
 
 test "of an unsaved record and another tab's, the smaller is kept" {
@@ -143,4 +143,25 @@ test "a sure plan is kept with no room for its gold, and isn't spoiled at the co
   tab.click("The Gate, gold seal")
   tab.click("Plan")
   expect odds(tab) == "1, 0, 0, 0"
+}
+
+test "seals that another tab overwrites are put back, but not once storage has been wiped" {
+  tab = open_tab("/")
+  perform(tab, :seal)
+  tab.store(:local, "seals", `{"chambers":["silence"]}`)
+  expect tab.stored(:local, "seals") == `{"chambers":["silence","gate"]}`
+  tab.store(:local, "seals", none)
+  perform(tab, :plan)
+  expect tab.count(css(".sealed")) == 0 and tab.stored(:local, "seals") is none
+}
+
+test "seals that still show after storage was wiped are saved with whatever is next" {
+  set_time_limit(120s)
+  tab = open_tab("/")
+  tab.store(:local, "seals", `{"chambers":["silence"]}`)
+  tab.store(:local, "gold", `{"smallest":[["serpent",7]]}`)
+  for key in ["seals", "gold"] { tab.store(:local, key, none, is_heard: false) }
+  perform(tab, each(Deed.all))
+  tab.reload()
+  expect tab.is_visible("The Silence, proved") and tab.is_visible("The Serpent, gold seal")
 }
