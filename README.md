@@ -6,13 +6,14 @@ A logic puzzle, as a web page of HTML and SVG. Three sphinxes sit between two do
 2. The table shows what she'd say in each situation that's still possible, and a forecast shows what each reply would prove. When you like what you see, spend a coin and ask.
 3. Open a door. The page tells you whether that was proof or luck.
 
-There are seven chambers, each with two hints and a worked answer. The last two turn on stumping a sphinx on purpose. A proof earns a seal, which your browser keeps. A round that's under way isn't kept over a reload. For a gold seal, write a [plan](#plans) that wins every deal.
+There are seven chambers, each with two hints and a worked answer. The last two turn on stumping a sphinx on purpose. A proof earns a seal, which your browser keeps. The chamber's medallion then wears a tick, or a crown if the seal is gold, so neither differs by color alone. A round that's under way isn't kept over a reload. For a gold seal, write a [plan](#plans) that wins every deal.
 
 It's written in Stet, whose pages are experimental, and it has been tried only in Chromium. It needs Node 22.15 or later.
 
     stet run --watch    # serves the page
     stet prove          # proves the claims
     stet test           # runs the tests, a few of them in Chromium
+    stet test --scripts # also looks at the medallions with forced colors
 
 ## An open question for the owner
 
@@ -170,6 +171,7 @@ These hold for every question, however deeply it's nested. What a question means
 - That a worked answer is still offered after another question, if enough coins are left.
 - That the next piece goes where the player has selected, that lighting a place moves nothing, that a drop on the bare tablet matches a click, and that a drag which is interrupted leaves nothing in the hand.
 - That a tooltip never takes a click, and that its words can be read without a mouse. A medallion's is the exception: the keyboard gets a chamber's name by going there.
+- That no seal, a plain seal and a gold seal differ in shape on a phone, with forced colors and without.
 - That the page's text gives away nothing of the deal but the replies, until a door is opened.
 - All else that the page shows and does, including how it draws the table, the forecast and the verdict, a plan's tree and its judgment, dragging, Undo, changing chamber, keeping the seals, plans and records, the keyboard and the fit on a phone. One test reads each inscription's English off the page, and compares it with the table's rows.
 

@@ -46,8 +46,8 @@ test "older seals still count, a gold seal counts with them, and it differs by m
   tab.visit("/")
   tab.click("Plan")
   plan_in_two_pieces(tab)
-  expect tab.count(css(".sealed")) == 6 and tab.count(css(".medallion svg")) == 1
-  expect text_of(tab, ".medallion:has(svg)") == "I" and tab.is_visible("The Quarry, proved")
+  expect tab.count(css(".sealed")) == 6 and tab.count(css(".medallion svg")) == 6
+  expect text_of(tab, ".gilded:has(svg)") == "I" and tab.is_visible("The Quarry, proved")
 
   tab.click("The Mirrors")
   tab.click("Round")

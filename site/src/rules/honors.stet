@@ -25,6 +25,9 @@ pub fn Honors.merged(self, other: Honors) -> Honors {
   claim result.covers(self) and result.covers(other)
 
   var records = copy @records
-  for chamber, size in other.records { records[chamber] = min(size, @records.get(chamber) else size) }
+  for chamber, size in other.records {
+    records[chamber] = min(size, @records.get(chamber) else size)
+  }
+
   Honors { sealed: @sealed + other.sealed.filter(chamber => not @sealed.has(chamber)), records }
 }

@@ -13,22 +13,39 @@
   font: 700 0.85rem var(--font-heading);
 }
 
-.medallion.sealed { background: var(--proof); color: var(--card) }
-
-/* A gold seal wears a crown and has a double rim, so that it doesn't differ by color alone. */
-.medallion.gilded {
+/* A plain seal wears a tick and a gold one a crown, so that neither differs by color alone. Forced
+   colors take away fills and shadows, and show the rim in their place. */
+.medallion.sealed {
   position: relative;
+  background: var(--proof);
+  color: var(--card);
+  outline: 2px solid transparent;
+  outline-offset: -2px;
+}
+
+.medallion.gilded {
   background: radial-gradient(at 30% 25%, #fff0c2, var(--gold) 55%, #c98b2b);
   box-shadow: inset 0 0 0 2px #ffe19a, inset 0 0 0 3px #8a5214;
   color: var(--ink);
+  outline: 4px double transparent;
+  outline-offset: -4px;
 }
 
-.gilded :global(svg) {
-  position: absolute;
-  top: -0.65rem;
-  width: 1.1rem;
-  height: 1.1rem;
-  fill: #ffe19a;
-  stroke: var(--ink);
-  stroke-width: 1.5;
+.sealed :global(svg) { position: absolute; width: 1.1rem; height: 1.1rem }
+
+.sealed:not(.gilded) :global(svg) {
+  right: -0.3rem;
+  bottom: -0.4rem;
+  padding: 2px;
+  border: 1px solid;
+  border-radius: 50%;
+  background: var(--card);
+  color: var(--proof);
+  stroke-width: 4;
+}
+
+.gilded :global(svg) { top: -0.65rem; fill: #ffe19a; stroke: var(--ink); stroke-width: 1.5 }
+
+@media (forced-colors: active) {
+  .sealed:not(.gilded) :global(svg) { background: Canvas; color: CanvasText }
 }

@@ -33,7 +33,9 @@ view Medallion(chamber: Chamber) {
     aria-hidden="true"
   >
     {chamber.numeral}
-    if @is_gilded { <Icon name={icons.crown}/> }
+    if @is_sealed {
+      <Icon name={if @is_gilded { icons.crown } else { icons.check }}/>
+    }
   </span>
   <span class="sr-only">{@name}</span>
 }
