@@ -165,3 +165,17 @@ test "seals that still show after storage was wiped are saved with whatever is n
   tab.reload()
   expect tab.is_visible("The Silence, proved") and tab.is_visible("The Serpent, gold seal")
 }
+
+test "two tabs that both have an unsaved gold seal save them together, and lose neither" {
+  set_time_limit(120s)
+  (first, second) = (open_tab("/"), open_tab("/"))
+  for tab in [first, second] { tab.set_storage_full(true) }
+  second.click("The Mirrors")
+  for tab in [first, second] { perform(tab, :gold) }
+  for tab in [first, second] { tab.set_storage_full(false) }
+  second.click("Sun door here")
+  for tab in [first, second] {
+    tab.reload()
+    expect text_of(tab, ".gilded") == "I | II"
+  }
+}
