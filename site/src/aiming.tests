@@ -261,3 +261,21 @@ test "a place that would refuse a piece isn't lit, and the drop says why" {
   tab.pointer_up()
   expect tab.count(css(".block")) == 7 and tab.has_text(css(".toasts"), "The tablet is full.")
 }
+
+test "on a phone, the largest question's gaps are uncovered, and the last takes a fact" {
+  set_time_limit(120s)
+  tab = open_window(:finger, 390, 2000)
+  add(tab, List.filled(7, Piece.both) + [Piece.denial])
+  wait(1s)
+
+  // A link's button that lay over a gap would send the fact to the link.
+  tools = tab.bounding_boxes(css(".tool"))
+  expect tab.bounding_boxes(css(".gap")).all(gap => not tools.any(tool => tool.overlaps(gap)))
+
+  lift(tab, :finger, :door)
+  move_to(tab, :finger, middle(tab.bounding_box("Gap 1.2")))
+  expect lit(tab) == "1.2"
+  tab.finger_up()
+  expect tab.count(css(".block")) == 9 and text_of(tab, ".reading") == "7 gaps left to fill."
+  expect not tab.overflows_horizontally(css("html"))
+}

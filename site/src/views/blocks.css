@@ -24,6 +24,7 @@
 
 .gap {
   display: grid;
+  flex: 0 1 auto;
   place-items: center;
   min-width: 4.5rem;
   padding: 0.35rem 0.9rem;
