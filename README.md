@@ -108,7 +108,7 @@ These hold for every question, however deeply it's nested. What a question means
 
 - It never holds more than 16 pieces and gaps, or a piece that's struck out in the chamber that it was made for.
 - It takes any other question that's laid on it whole, and gives that same question back to be asked. Building one a piece at a time is only tested.
-- It names a place for a piece exactly if it would take the piece, and a drop then changes that place alone. For a piece that's aimed at a piece or a gap, it names no other. Which place it names for the bare tablet, what the pointer is over, and that the named place is the lit one are only tested.
+- It names a place for a piece exactly if it would take the piece, and a drop then puts the piece there. For a piece that's aimed at a piece or a gap, it names no other. Which place it names for the bare tablet, what the pointer is over, that the named place is the lit one, and that the rest of the question stays are only tested.
 
 **The table and the forecast**
 

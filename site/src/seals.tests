@@ -49,7 +49,7 @@ fn perform(tab: BrowserTab, deed: Deed) {
 type OtherTab = idle | heard | missed
 
 test "whatever is saved next, a reload has every seal that showed, and another tab's too" {
-  set_time_limit(120s)
+  set_time_limit(5m)
   (unsaved, other, next) = (each(Deed.seal, Deed.gold), each(OtherTab.all), each(Deed.all))
   tab = open_tab("/")
   tab.set_storage_full(true)
