@@ -32,8 +32,11 @@ const profile = mkdtempSync(join(tmpdir(), "medallions-"));
 const chromium = spawn(
   process.env.CHROME_PATH ?? process.env.CHROME ?? "chromium",
   ["--headless", "--remote-debugging-pipe", `--user-data-dir=${profile}`, ...(isSandboxWaived ? ["--no-sandbox"] : [])],
-  { stdio: ["ignore", "ignore", "ignore", "pipe", "pipe"], timeout: 120_000 },
+  { stdio: ["ignore", "ignore", "pipe", "pipe", "pipe"], timeout: 120_000 },
 );
+
+// Its helpers share its standard error, so this waits for them too, and the profile is then unused.
+chromium.stderr.resume();
 const closed = once(chromium, "close");
 
 // Chromium's debugging protocol: messages in JSON, each ended by a zero byte.
@@ -117,5 +120,5 @@ try {
   chromium.kill();
   await closed;
   server.close();
-  rmSync(profile, { recursive: true, force: true, maxRetries: 10 });
+  rmSync(profile, { recursive: true, force: true });
 }
