@@ -15,17 +15,13 @@ It's written in Stet, whose pages are experimental, and it has been tried only i
     stet test           # runs the tests, a few of them in Chromium
     stet test --scripts # also looks at the medallions with forced colors
 
-## An open question for the owner
-
-**What should happen if storage has room for the plain seals or for the gold ones, but not for both?** They're saved apart, so with only a few dozen characters free, one kind can be saved and the other not. A reload then loses a seal that was showing at that save. Today the page keeps what fits, says that it couldn't save, and tries again at the next save. It could instead take back the kind that fitted, but a reload would then lose both.
-
 ## The rules that it keeps
 
 - Each question is evaluated in every remaining situation, and the true one is never discarded.
 - A question with no consistent answer stumps the sphinx, and is refunded, however often.
 - A win is proved only when all the remaining situations share the same safe door.
 - Only a proof or a sure plan earns a seal, and every chamber can be won by either.
-- Once anything has been saved, a reload loses no seal or record that was showing then, and no save costs one that another tab has earned. The one exception is in the question above.
+- Once anything has been saved, a reload loses no seal or record that was showing then, and no save costs one that another tab has earned. There's one limit. With room for only one kind of seal, the page keeps what fits, says that it couldn't save, and tries again at the next save.
 - A deal can be any situation that the inscription's words allow, and they're all equally likely.
 - The forecast never promises what the reply doesn't give.
 - A dropped piece goes to the place that was lit as it was let go, and nowhere else. Lighting a place moves nothing, so it stays lit while the pointer is over it.
