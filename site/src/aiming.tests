@@ -1,7 +1,7 @@
 // Where a dragged piece lights up, and where it lands. These need layout, so they run in Chromium.
 import random
 import test_tabs { BoundingBox, BrowserTab, css, open_blank_tab, wait }
-import ./player { add, text_of }
+import ./helpers/player { add, text_of }
 import ./rules/draft { Draft, Spot, spot_name }
 import ./rules/pieces { Piece }
 import ./rules/tablet { Tablet }

@@ -1,5 +1,5 @@
 import test_tabs { css, open_tab }
-import ./player { oasis_door, open_door, text_of }
+import ./helpers/player { oasis_door, open_door, text_of }
 
 with test_tabs
 

@@ -1,5 +1,5 @@
 import test_tabs { BrowserTab, css, open_tab }
-import ./player { add, oasis_door, open_door, pick, text_of }
+import ./helpers/player { add, oasis_door, open_door, pick, text_of }
 import ./rules/situation { Door }
 
 with test_tabs

@@ -1,8 +1,8 @@
 import test_tabs { css, open_tab }
-import ./planner {
+import ./helpers/planner {
   ask_for_the_door, choose, confirm, lines, open_plan, put_door, put_usual_doors, standing_at,
 }
-import ./player { add, open_door, text_of }
+import ./helpers/player { add, open_door, text_of }
 
 with test_tabs
 

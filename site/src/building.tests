@@ -1,5 +1,5 @@
 import test_tabs { css, open_tab }
-import ./player { add, field_of, pick, text_of }
+import ./helpers/player { add, field_of, pick, text_of }
 import ./rules/pieces { Piece }
 
 with test_tabs

@@ -1,5 +1,5 @@
 import test_tabs { css, open_tab }
-import ./player { add, open_door, prove_through_asha, text_of }
+import ./helpers/player { add, open_door, prove_through_asha, text_of }
 import ./rules/chambers { Chamber }
 import ./rules/pieces { Piece }
 

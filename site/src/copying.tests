@@ -1,9 +1,9 @@
 import test_tabs { BrowserTab, css }
-import ./planner {
+import ./helpers/planner {
   ask_for_the_door, choose, confirm, copy_from, lines, odds, open_plan, plan_in_two_pieces,
   put_usual_doors,
 }
-import ./player { add, pick, text_of }
+import ./helpers/player { add, pick, text_of }
 
 with test_tabs
 

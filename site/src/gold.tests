@@ -1,9 +1,9 @@
 import test_tabs { BrowserTab, css, open_blank_tab, open_tab }
-import ./planner {
+import ./helpers/planner {
   ask_for_the_door, choose, confirm, lines, odds, open_plan, plan_in_two_pieces, put_usual_doors,
   standing_at,
 }
-import ./player { add, open_door, text_of }
+import ./helpers/player { add, open_door, text_of }
 
 with test_tabs
 

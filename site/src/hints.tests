@@ -1,5 +1,5 @@
 import test_tabs { css, open_tab }
-import ./player { add, open_door, text_of }
+import ./helpers/player { add, open_door, text_of }
 import ./rules/chambers { Chamber }
 
 with test_tabs

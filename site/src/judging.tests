@@ -1,9 +1,9 @@
 import test_tabs { css }
-import ./planner {
+import ./helpers/planner {
   ask_for_the_door, choose, confirm, go_to_weakness, lines, odds, open_plan, put_door,
   put_usual_doors, standing_at,
 }
-import ./player { add, pick, text_of }
+import ./helpers/player { add, pick, text_of }
 
 with test_tabs
 

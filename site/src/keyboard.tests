@@ -1,8 +1,8 @@
 import test_tabs { BrowserTab, css, open_tab }
-import ./planner {
+import ./helpers/planner {
   ask_for_the_door, choose, go_to_weakness, lines, odds, open_plan, plan_in_two_pieces,
 }
-import ./player { text_of }
+import ./helpers/player { text_of }
 
 with test_tabs
 

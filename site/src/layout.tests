@@ -1,6 +1,6 @@
 import test_tabs { css, open_tab }
-import ./planner { choose, open_plan }
-import ./player { add }
+import ./helpers/planner { choose, open_plan }
+import ./helpers/player { add }
 import ./rules/chambers { Chamber }
 import ./rules/pieces { Piece }
 

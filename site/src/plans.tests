@@ -1,8 +1,8 @@
 import test_tabs { open_blank_tab, open_tab }
-import ./planner {
+import ./helpers/planner {
   ask_for_the_door, choose, copy_from, lines, odds, open_plan, put_door, put_usual_doors,
 }
-import ./player { add, text_of }
+import ./helpers/player { add, text_of }
 import ./rules/plan { Step }
 import ./rules/question { Question }
 import ./rules/samples { nested_sun, own_answer }

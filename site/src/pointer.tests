@@ -1,7 +1,7 @@
 import test_tabs { BrowserTab, css, open_blank_tab, open_tab, wait }
 
 // These need layout, so they run in Chromium.
-import ./player { add, text_of }
+import ./helpers/player { add, text_of }
 import ./rules/chambers { Chamber }
 import ./rules/pieces { Piece }
 

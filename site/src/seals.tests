@@ -1,7 +1,9 @@
 // Seals and records that were earned while the browser's storage was full.
 import test_tabs { BrowserTab, css, open_tab }
-import ./planner { ask_for_the_door, choose, lines, odds, open_plan, plan_in_two_pieces, put_door }
-import ./player { prove_through_asha, text_of }
+import ./helpers/planner {
+  ask_for_the_door, choose, lines, odds, open_plan, plan_in_two_pieces, put_door,
+}
+import ./helpers/player { prove_through_asha, text_of }
 
 with test_tabs
 

@@ -1,5 +1,5 @@
 import test_tabs { BrowserTab, css, open_tab }
-import ./player { add, oasis_door, open_door, text_of }
+import ./helpers/player { add, oasis_door, open_door, text_of }
 import ./rules/chambers { Chamber }
 
 with test_tabs

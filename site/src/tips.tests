@@ -1,6 +1,6 @@
 // These need layout, so they run in Chromium.
 import test_tabs { BoundingBox, BrowserTab, css, open_tab, role, wait }
-import ./player { add }
+import ./helpers/player { add }
 
 with test_tabs
 

@@ -1,7 +1,7 @@
 // What becomes of a question that's on a plan's tablet, and hasn't been confirmed.
 import test_tabs { css }
-import ./planner { choose, odds, open_plan, plan_in_two_pieces, put_door }
-import ./player { add, text_of }
+import ./helpers/planner { choose, odds, open_plan, plan_in_two_pieces, put_door }
+import ./helpers/player { add, text_of }
 
 with test_tabs
 

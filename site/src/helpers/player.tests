@@ -1,7 +1,7 @@
 // Steps and readings that the page's tests share.
 import test_tabs { BrowserTab, css }
-import ./rules/pieces { Piece }
-import ./rules/situation { Door }
+import ../rules/pieces { Piece }
+import ../rules/situation { Door }
 
 pub fn text_of(tab: BrowserTab, selector: Str) -> Text { tab.texts(css(selector)).join(" | ") }
 
