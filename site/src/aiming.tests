@@ -1,14 +1,12 @@
 // Where a dragged piece lights up, and where it lands. These need layout, so they run in Chromium.
 import random
 import test_tabs { BoundingBox, BrowserTab, css, open_blank_tab, wait }
-import ./helpers/player { add, text_of }
+import ./helpers/player { add, text_of, usual_question }
 import ./rules/draft { Draft, Spot, spot_name }
 import ./rules/pieces { Piece }
 import ./rules/tablet { Tablet }
 
 with test_tabs
-
-const door_question = "If I asked you “Is the Sun door safe?”, would you say KA?"
 
 type Pointer = mouse | finger
 
@@ -89,7 +87,7 @@ test "on a phone, a fact that's dropped on a link's gap fills it, in a round or 
   tab.tap(each("Round", "Plan"))
   tab.tap("what would she say if asked")
   drop_shakily(tab, :finger, :door, "1.1", () => middle(tab.bounding_box("Gap 1.1")))
-  expect text_of(tab, ".reading") == door_question
+  expect text_of(tab, ".reading") == usual_question
 }
 
 test "a fact that's dropped just beside a link fills its gap" {
@@ -101,7 +99,7 @@ test "a fact that's dropped just beside a link fills its gap" {
     Point { ..middle(link), x: link.x - 20.0 }
   })
 
-  expect text_of(tab, ".reading") == door_question
+  expect text_of(tab, ".reading") == usual_question
 }
 
 test "a fact that's dropped on the last gap of a long question finishes it" {

@@ -1,5 +1,5 @@
 import test_tabs { BrowserTab, css, open_tab }
-import ./helpers/player { add, oasis_door, open_door, pick, text_of }
+import ./helpers/player { add, learn_door_from_asha, oasis_door, open_door, pick, text_of }
 import ./rules/situation { Door }
 
 with test_tabs
@@ -118,9 +118,7 @@ test "a door that's clicked by mistake can be left shut" {
 
 test "a proved door opens at once, even with a coin to spare" {
   tab = open_tab("/")
-  add(tab, [:would_say, :door])
-  tab.click("Ask Asha")
-  safe: Door = if text_of(tab, ".bubble") == "KA" { :sun } else { :moon }
+  safe = learn_door_from_asha(tab)
   tab.click("Open the {safe.title} door")
   expect text_of(tab, ".purse, .verdict h2") == "1 coin left | Safe, and proved"
 }

@@ -1,18 +1,18 @@
 import test_tabs { css, open_tab }
 import ./helpers/planner {
-  ask_for_the_door, choose, confirm, lines, open_plan, put_door, put_usual_doors, standing_at,
+  ask_usual_question, choose, confirm, lines, open_plan, put_door, put_usual_doors, standing_at,
 }
-import ./helpers/player { add, open_door, text_of }
+import ./helpers/player { add, follow_worked_answer, open_door, text_of, usual_question }
 
 with test_tabs
 
 test "a plan reads as a tree of sentences, with a branch for each reply" {
   tab = open_plan("The Mirrors")
   expect lines(tab) == ["To begin, nothing is planned yet."]
-  ask_for_the_door(tab, "Asha")
+  ask_usual_question(tab, "Asha")
   put_door(tab, "ZU", "Moon")
   expect lines(tab) == [
-    "To begin, ask Asha: If I asked you “Is the Sun door safe?”, would you say KA?",
+    "To begin, ask Asha: {usual_question}",
     "If Asha says KA, nothing is planned yet.",
     "If Asha says ZU, open the Moon door. A proof",
   ]
@@ -21,7 +21,7 @@ test "a plan reads as a tree of sentences, with a branch for each reply" {
 
 test "a branch with no coin left takes no step, and says why" {
   tab = open_plan("The Mirrors")
-  ask_for_the_door(tab, "Asha")
+  ask_usual_question(tab, "Asha")
   for branch in ["KA", "ZU"] {
     expect standing_at(tab, branch) == "0 coins left | Still possible: 4 of 8"
     expect tab.count(css("#builder")) == 0
@@ -40,7 +40,7 @@ test "a branch shows the coins, table and forecast of a round that came that way
   in_round = text_of(tab, ".purse, .situations, .outlook")
 
   tab.click("Plan")
-  ask_for_the_door(tab, "Asha")
+  ask_usual_question(tab, "Asha")
   choose(tab, reply)
   add(tab, [:own_answer])
   expect text_of(tab, ".purse, .situations, .outlook") == in_round
@@ -75,7 +75,7 @@ test "a chosen step is ready to edit, and changes only when it's confirmed witho
 
 test "Undo takes back work on the tablet, and then each change whole" {
   tab = open_plan("The Gate")
-  ask_for_the_door(tab, "Asha")
+  ask_usual_question(tab, "Asha")
   put_usual_doors(tab, "")
   whole = lines(tab)
   choose(tab, "")
@@ -135,7 +135,7 @@ test "planning leaves the round alone, and the round leaves the plan alone" {
   tab.click("Plan")
   expect standing_at(tab, "") == "3 coins left | Still possible: 24 of 24"
   expect tab.count(css(".block, .asked")) == 0 and tab.is_disabled("Undo")
-  ask_for_the_door(tab, "Bast")
+  ask_usual_question(tab, "Bast")
   put_door(tab, "KA", "Sun")
   add(tab, [:either])
   planned = text_of(tab, ".play-area")
@@ -144,13 +144,7 @@ test "planning leaves the round alone, and the round leaves the plan alone" {
 
   tab.click("Give me a hint")
   tab.click("Another hint")
-  while tab.is_visible("Build it for me") {
-    tab.click("Build it for me")
-    tab.click(css("#builder .primary"))
-  }
-
-  doors = tab.texts(css("tr:not(:has(.ruled-out)) .door"))
-  open_door(tab, if doors[0] == "Sun" { :sun } else { :moon })
+  follow_worked_answer(tab)
   expect text_of(tab, ".sealed, .gilded, .verdict h2") == "IV | Safe, and proved"
   tab.click("Play this chamber again")
   tab.click("Plan")
@@ -160,7 +154,7 @@ test "planning leaves the round alone, and the round leaves the plan alone" {
 test "a plan looks the same whatever the deal, even once a door is open" {
   set_time_limit(120s)
   tab = open_plan("The Gate")
-  ask_for_the_door(tab, "Asha")
+  ask_usual_question(tab, "Asha")
   first_look = text_of(tab, "main")
   for _ in 0..8 {
     tab.click("Round")

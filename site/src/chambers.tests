@@ -1,5 +1,5 @@
 import test_tabs { css, open_tab }
-import ./helpers/player { add, open_door, prove_through_asha, text_of }
+import ./helpers/player { add, learn_door_from_asha, open_door, prove_through_asha, text_of }
 import ./rules/chambers { Chamber }
 import ./rules/pieces { Piece }
 
@@ -90,9 +90,7 @@ test "luck earns no seal" {
 
 test "opening the door that was proved unsafe earns no seal" {
   tab = open_tab("/")
-  add(tab, [:would_say, :door])
-  tab.click("Ask Asha")
-  open_door(tab, if text_of(tab, ".bubble") == "KA" { :moon } else { :sun })
+  open_door(tab, learn_door_from_asha(tab).other())
   expect text_of(tab, ".sealed, .verdict h2") == "Crocodiles"
   expect tab.stored(:local, "seals") is none
   expect text_of(tab, ".verdict button") == "Play this chamber again"

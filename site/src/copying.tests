@@ -1,14 +1,13 @@
 import test_tabs { BrowserTab, css }
 import ./helpers/planner {
-  ask_for_the_door, choose, confirm, copy_from, lines, odds, open_plan, plan_in_two_pieces,
+  ask_usual_question, choose, confirm, copy_from, lines, odds, open_plan, plan_in_two_pieces,
   put_usual_doors,
 }
-import ./helpers/player { add, pick, text_of }
+import ./helpers/player { add, pick, text_of, usual_question }
 
 with test_tabs
 
 const nothing_to_copy = "No other chamber has a plan yet."
-const door_question = "If I asked you “Is the Sun door safe?”, would you say KA?"
 
 // Opens the menu, reads it and backs out.
 fn offers(tab: BrowserTab) -> Text {
@@ -33,7 +32,7 @@ fn plan_in_six_pieces(tab: BrowserTab) {
   confirm(tab, "Asha")
   for (reply, sphinx) in [("KA", "Cleo"), ("ZU", "Bast")] {
     choose(tab, reply)
-    ask_for_the_door(tab, sphinx)
+    ask_usual_question(tab, sphinx)
     put_usual_doors(tab, "{reply}/")
   }
 }
@@ -136,7 +135,7 @@ test "a copy replaces the whole plan, keeps the gold, and is taken back by one U
   whole = lines(tab)
   choose(tab, "KA/ZU")
   copy_from(tab, "The Gate")
-  expect text_of(tab, "#branch h2, .reading") == "At the start | {door_question}"
+  expect text_of(tab, "#branch h2, .reading") == "At the start | {usual_question}"
   expect text_of(tab, "[role=treeitem][aria-selected=true] .line") == lines(tab)[0]
   expect odds(tab) == "0, 5/6, 1/6, 0"
   expect text_of(tab, ".gilded, .record") == "I | V | Gold seal. Smallest sure plan: 6 pieces."
@@ -193,7 +192,7 @@ test "backing out, or a copy that's refused, changes nothing" {
 
 test "an unconfirmed question stays through a refusal, and a copy drops only its own chamber's" {
   tab = open_plan("The Gate")
-  ask_for_the_door(tab, "Asha")
+  ask_usual_question(tab, "Asha")
   add(tab, [:both])
   tab.click("The Serpent")
   add(tab, [:either])
@@ -203,7 +202,7 @@ test "an unconfirmed question stays through a refusal, and a copy drops only its
   tab.click("The Mirrors")
   add(tab, [:either])
   copy_from(tab, "The Gate")
-  expect text_of(tab, ".reading") == door_question
+  expect text_of(tab, ".reading") == usual_question
   tab.click("Undo")
   expect lines(tab) == ["To begin, nothing is planned yet."] and tab.is_disabled("Undo")
   tab.click("The Gate")

@@ -1,9 +1,9 @@
-import test_tabs { BrowserTab, css, open_blank_tab, open_tab }
+import test_tabs { BrowserTab, css, open_blank_tab }
 import ./helpers/planner {
-  ask_for_the_door, choose, confirm, lines, odds, open_plan, plan_in_two_pieces, put_usual_doors,
+  ask_usual_question, choose, confirm, lines, odds, open_plan, plan_in_two_pieces, put_usual_doors,
   standing_at,
 }
-import ./helpers/player { add, open_door, text_of }
+import ./helpers/player { add, prove_through_asha, text_of }
 
 with test_tabs
 
@@ -16,7 +16,7 @@ fn plan_in_three_pieces(tab: BrowserTab) {
   add(tab, [:meaning])
   confirm(tab, "Asha")
   expect lines(tab).size == 2 and standing_at(tab, "KA") == "1 coin left | Still possible: 8 of 8"
-  ask_for_the_door(tab, "Asha")
+  ask_usual_question(tab, "Asha")
   put_usual_doors(tab, "KA/")
 }
 
@@ -51,9 +51,7 @@ test "older seals still count, a gold seal counts with them, and it differs by m
 
   tab.click("The Mirrors")
   tab.click("Round")
-  add(tab, [:would_say, :door])
-  tab.click("Ask Asha")
-  open_door(tab, if text_of(tab, ".bubble") == "KA" { :sun } else { :moon })
+  prove_through_asha(tab)
   expect tab.has_text(css(".verdict"), "All seven chambers are proved.")
   expect text_of(tab, ".gilded, .record") == "I"
 }

@@ -1,5 +1,5 @@
 import test_tabs { css, open_tab }
-import ./helpers/player { add, open_door, text_of }
+import ./helpers/player { add, follow_worked_answer, text_of }
 import ./rules/chambers { Chamber }
 
 with test_tabs
@@ -12,13 +12,7 @@ test "the hints lead through all seven chambers" {
     tab.click("Give me a hint")
     expect tab.count(css(".hint")) == 1
     tab.click("Another hint")
-    while tab.is_visible("Build it for me") {
-      tab.click("Build it for me")
-      tab.click(css("#builder .primary"))
-    }
-
-    doors = tab.texts(css("tr:not(:has(.ruled-out)) .door"))
-    open_door(tab, if doors[0] == "Sun" { :sun } else { :moon })
+    follow_worked_answer(tab)
     expect tab.is_visible("Safe, and proved")
   }
 

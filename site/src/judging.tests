@@ -1,6 +1,6 @@
 import test_tabs { css }
 import ./helpers/planner {
-  ask_for_the_door, choose, confirm, go_to_weakness, lines, odds, open_plan, put_door,
+  ask_usual_question, choose, confirm, go_to_weakness, lines, odds, open_plan, put_door,
   put_usual_doors, standing_at,
 }
 import ./helpers/player { add, pick, text_of }
@@ -11,7 +11,7 @@ test "the Mirrors' plan goes from unfinished to lost to sure" {
   tab = open_plan("The Mirrors")
   expect text_of(tab, ".odds dt") == "Proved | Lucky | Lost | Unfinished"
   expect odds(tab) == "0, 0, 0, 1"
-  ask_for_the_door(tab, "Asha")
+  ask_usual_question(tab, "Asha")
   put_door(tab, "KA", "Moon")
   put_door(tab, "ZU", "Sun")
   expect odds(tab) == "0, 0, 1, 0" and tab.count(css(".sure, .sealed")) == 0
@@ -24,7 +24,7 @@ test "the Mirrors' plan goes from unfinished to lost to sure" {
 
 test "in the Silence, the usual question proves only the Sun door" {
   tab = open_plan("The Silence")
-  ask_for_the_door(tab, "Asha")
+  ask_usual_question(tab, "Asha")
   expect go_to_weakness(tab) == "After KA" and tab.is_focused(css("#branch"))
   put_usual_doors(tab, "")
   expect odds(tab) == "1/2, 2/5, 1/10, 0"
@@ -36,10 +36,10 @@ test "in the Silence, the usual question proves only the Sun door" {
 test "the Treasury's plan is mended a step at a time" {
   set_time_limit(120s)
   tab = open_plan("The Treasury")
-  ask_for_the_door(tab, "Asha")
+  ask_usual_question(tab, "Asha")
   for reply in ["KA", "ZU"] {
     choose(tab, reply)
-    ask_for_the_door(tab, "Bast")
+    ask_usual_question(tab, "Bast")
     put_usual_doors(tab, "{reply}/")
   }
 
@@ -73,14 +73,14 @@ test "a stumped branch goes when it can't come, and one Undo brings it back" {
     "0 coins left | Still possible: 4 of 8",
     "1 coin left | Still possible: 4 of 8",
   ]
-  ask_for_the_door(tab, "Asha")
+  ask_usual_question(tab, "Asha")
   put_usual_doors(tab, "stumped/")
   for branch in ["KA", "ZU"] { put_door(tab, branch, "Sun") }
   expect odds(tab) == "1/2, 1/4, 1/4, 0"
 
   earlier = lines(tab)
   choose(tab, "")
-  ask_for_the_door(tab, "Asha")
+  ask_usual_question(tab, "Asha")
   expect text_of(tab, ".line strong") == "Asha | Sun door | Sun door"
   expect odds(tab) == "1/2, 0, 1/2, 0"
   tab.click("Undo")

@@ -1,6 +1,6 @@
 import test_tabs { BrowserTab, css, open_tab }
 import ./helpers/planner {
-  ask_for_the_door, choose, go_to_weakness, lines, odds, open_plan, plan_in_two_pieces,
+  ask_usual_question, choose, go_to_weakness, lines, odds, open_plan, plan_in_two_pieces,
 }
 import ./helpers/player { text_of }
 
@@ -63,7 +63,7 @@ test "a plan can be copied with the keyboard alone, and the focus comes back to 
 
 test "a step that's folded away opens again for its weak branch, or for a change" {
   tab = open_plan("The Gate")
-  ask_for_the_door(tab, "Asha")
+  ask_usual_question(tab, "Asha")
   tab.press_in(css("[role=tree]"), "left")
   expect lines(tab).size == 1
   expect go_to_weakness(tab) == "After KA" and lines(tab).size == 3
@@ -71,14 +71,14 @@ test "a step that's folded away opens again for its weak branch, or for a change
   choose(tab, "")
   tab.press_in(css("[role=tree]"), "left")
   expect lines(tab).size == 1
-  ask_for_the_door(tab, "Bast")
+  ask_usual_question(tab, "Bast")
   expect lines(tab).size == 3
 }
 
 test "choosing a branch with no coin during a drag leaves nothing in the hand" {
   tab = open_plan("The Mirrors")
   tab.resize(1366, 1200)
-  ask_for_the_door(tab, "Asha")
+  ask_usual_question(tab, "Asha")
   planned = lines(tab)
   tab.point_at("not", 10.0, 10.0)
   tab.pointer_down()

@@ -1,8 +1,8 @@
 import test_tabs { open_blank_tab, open_tab }
 import ./helpers/planner {
-  ask_for_the_door, choose, copy_from, lines, odds, open_plan, put_door, put_usual_doors,
+  ask_usual_question, choose, copy_from, lines, odds, open_plan, put_door, put_usual_doors,
 }
-import ./helpers/player { add, text_of }
+import ./helpers/player { add, text_of, usual_question }
 import ./rules/plan { Step }
 import ./rules/question { Question }
 import ./rules/samples { nested_sun, own_answer }
@@ -25,7 +25,7 @@ fn wrapped(times: Int) -> Question {
 
 test "a plan outlasts a reload, as Undo left it" {
   tab = open_plan("The Silence")
-  ask_for_the_door(tab, "Asha")
+  ask_usual_question(tab, "Asha")
   put_usual_doors(tab, "")
   tab.click("Undo")
   planned = lines(tab)
@@ -34,7 +34,7 @@ test "a plan outlasts a reload, as Undo left it" {
   expect lines(tab) == [unplanned]
   tab.click("The Silence")
   expect lines(tab) == planned and odds(tab) == "1/2, 0, 0, 1/2"
-  expect text_of(tab, ".reading") == "If I asked you “Is the Sun door safe?”, would you say KA?"
+  expect text_of(tab, ".reading") == usual_question
 }
 
 test "the largest plan can be saved and read back" {
@@ -98,7 +98,7 @@ test "a saved plan that's unreadable or breaks a rule is dropped, and costs noth
 
 test "two tabs share their plans, and neither's Undo erases the other's work" {
   (first, second) = (open_plan("The Gate"), open_plan("The Gate"))
-  ask_for_the_door(first, "Asha")
+  ask_usual_question(first, "Asha")
   choose(first, "KA")
   add(first, [:both])
   put_door(second, "ZU", "Moon")

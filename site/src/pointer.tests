@@ -1,7 +1,7 @@
 import test_tabs { BrowserTab, css, open_blank_tab, open_tab, wait }
 
 // These need layout, so they run in Chromium.
-import ./helpers/player { add, text_of }
+import ./helpers/player { add, text_of, usual_question }
 import ./rules/chambers { Chamber }
 import ./rules/pieces { Piece }
 
@@ -174,7 +174,7 @@ test "a piece that's struck out in one chamber can be dragged in another" {
   tab.click("The Mirrors")
   tab.drag("what would she say if asked", "Gap 1")
   tab.drag("a door is safe", "Gap 1.1")
-  expect text_of(tab, ".reading") == "If I asked you “Is the Sun door safe?”, would you say KA?"
+  expect text_of(tab, ".reading") == usual_question
 }
 
 test "after a try at a struck-out piece, the chamber's own pieces are dragged and asked" {

@@ -1,7 +1,7 @@
 // Seals and records that were earned while the browser's storage was full.
 import test_tabs { BrowserTab, css, open_tab }
 import ./helpers/planner {
-  ask_for_the_door, choose, lines, odds, open_plan, plan_in_two_pieces, put_door,
+  ask_usual_question, choose, lines, odds, open_plan, plan_in_two_pieces, put_door,
 }
 import ./helpers/player { prove_through_asha, text_of }
 
@@ -110,7 +110,7 @@ fn fill_to_the_brim(tab: BrowserTab) {
 // Leaves The Gate with a saved plan that isn't sure, and no room for anything more.
 fn open_at_the_brim() -> BrowserTab {
   tab = open_plan("The Gate")
-  ask_for_the_door(tab, "Asha")
+  ask_usual_question(tab, "Asha")
   for reply in ["KA", "ZU"] { put_door(tab, reply, "Moon") }
   fill_to_the_brim(tab)
   tab

@@ -1,7 +1,7 @@
 // What becomes of a question that's on a plan's tablet, and hasn't been confirmed.
 import test_tabs { css }
 import ./helpers/planner { choose, odds, open_plan, plan_in_two_pieces, put_door }
-import ./helpers/player { add, text_of }
+import ./helpers/player { add, text_of, usual_question }
 
 with test_tabs
 
@@ -9,7 +9,7 @@ test "emptying an empty branch keeps the question, and its Undo" {
   tab = open_plan("The Gate")
   add(tab, [:would_say, :door])
   tab.click("Empty this branch")
-  expect text_of(tab, ".reading") == "If I asked you “Is the Sun door safe?”, would you say KA?"
+  expect text_of(tab, ".reading") == usual_question
   tab.click("Undo")
   expect tab.count(css(".block")) == 1 and tab.is_visible("Gap 1.1")
 }

@@ -17,8 +17,8 @@ pub fn confirm(tab: BrowserTab, sphinx: Str) {
   tab.click("Ask {sphinx} here")
 }
 
-// If I asked you “Is the Sun door safe?”, would you say KA?
-pub fn ask_for_the_door(tab: BrowserTab, sphinx: Str) {
+// Sets the chosen branch's step, and leaves what's under it.
+pub fn ask_usual_question(tab: BrowserTab, sphinx: Str) {
   if not tab.is_disabled("Clear") { tab.click("Clear") }
   add(tab, [:would_say, :door])
   confirm(tab, sphinx)
@@ -36,7 +36,7 @@ pub fn put_usual_doors(tab: BrowserTab, above: Str) {
 }
 
 pub fn plan_in_two_pieces(tab: BrowserTab) {
-  ask_for_the_door(tab, "Asha")
+  ask_usual_question(tab, "Asha")
   put_usual_doors(tab, "")
 }
 

@@ -1,6 +1,6 @@
 import ./advice { next_move }
 import ./round { Round }
-import ./samples { Edit, ask_for_the_door, ka, nested_sun, nested_whim, own_answer, zu }
+import ./samples { Edit, ka, nested_sun, nested_whim, own_answer, put_step_and_doors, zu }
 
 fn odds(plan: Plan) -> Text {
   Fate.all.map(fate => chances(plan).of(fate).text()).join(", ")
@@ -15,18 +15,18 @@ test "an empty plan is unfinished, and a bare door is a guess" {
 
 test "the same question proves the Mirrors, but only one door of the Silence" {
   var plan = Plan(:mirrors)
-  ask_for_the_door(edit plan, [], :asha)
+  put_step_and_doors(edit plan, [], :asha)
   expect odds(plan) == "1, 0, 0, 0" and is_sure(plan) and plan.size() == 2
 
   plan = Plan(:silence)
-  ask_for_the_door(edit plan, [], :asha)
+  put_step_and_doors(edit plan, [], :asha)
   expect odds(plan) == "1/2, 2/5, 1/10, 0" and first_weakness(plan) == some([zu].list())
 }
 
 test "a situation that's left after a whim counts for half as much" {
   var plan = Plan(:treasury)
   plan.set_step([], :asha, nested_sun)
-  for reply in [ka, zu] { ask_for_the_door(edit plan, [reply], :bast) }
+  for reply in [ka, zu] { put_step_and_doors(edit plan, [reply], :bast) }
   expect odds(plan) == "2/3, 1/6, 1/6, 0" and first_weakness(plan) == some([ka, zu].list())
   plan.set_step([], :asha, nested_whim)
   expect odds(plan) == "1/2, 1/3, 1/6, 0"
@@ -45,7 +45,7 @@ test "a stump leaves the coin for another step" {
   var plan = Plan(:mirrors)
   plan.set_step([], :asha, own_answer)
   for reply in [ka, zu] { plan.set_door([reply], :sun) }
-  ask_for_the_door(edit plan, [:stumped], :asha)
+  put_step_and_doors(edit plan, [:stumped], :asha)
   expect odds(plan) == "1/2, 1/4, 1/4, 0"
 }
 

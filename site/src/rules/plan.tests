@@ -1,5 +1,5 @@
 import ./answers { all_replies, choice_of }
-import ./samples { Edit, ask_for_the_door, ka, nested_sun, nested_whim, own_answer, zu }
+import ./samples { Edit, ka, nested_sun, nested_whim, own_answer, put_step_and_doors, zu }
 
 // Each branch in reading order, as its replies, what it holds, and its situations and coins.
 fn outline(plan: Plan) -> List<Text> {
@@ -66,7 +66,7 @@ test "a thirteenth step is refused, but any of the twelve can be changed" {
 test "changing a step keeps what's under each reply that can still come" {
   var plan = Plan(:treasury)
   plan.set_step([], :asha, nested_sun)
-  for reply in [ka, zu] { ask_for_the_door(edit plan, [reply], :bast) }
+  for reply in [ka, zu] { put_step_and_doors(edit plan, [reply], :bast) }
   plan.set_step([], :asha, nested_whim)
   expect outline(plan) == [
     "Asha 24/2",
@@ -82,7 +82,7 @@ test "changing a step keeps what's under each reply that can still come" {
 test "changing a step drops a deep branch that can't come, and doesn't bring it back" {
   var plan = Plan(:gate)
   plan.set_step([], :asha, :fact(:means_yes(:ka)))
-  ask_for_the_door(edit plan, [ka], :asha)
+  put_step_and_doors(edit plan, [ka], :asha)
   plan.set_step([], :asha, nested_sun)
   expect outline(plan) == ["Asha 8/2", "KA Asha 4/1", "KA KA Sun 4/0", "ZU empty 4/1"]
   plan.set_step([], :asha, :fact(:means_yes(:ka)))
@@ -93,7 +93,7 @@ test "a copy drops what can't come here, and gives a newly possible reply an emp
   var mirrors = Plan(:mirrors), gate = Plan(:gate)
   mirrors.set_step([], :asha, :fact(:means_yes(:ka)))
   for reply in [ka, zu] { mirrors.set_door([reply], :sun) }
-  ask_for_the_door(edit gate, [], :bast)
+  put_step_and_doors(edit gate, [], :bast)
   gate.copy_from(mirrors)
   expect outline(gate) == ["Asha 8/2", "KA Sun 8/1"]
   mirrors.copy_from(gate)
@@ -103,7 +103,7 @@ test "a copy drops what can't come here, and gives a newly possible reply an emp
 test "a copy is refused for a step that has no coin here, but a stump is still free" {
   var hall = Plan(:hall), mirrors = Plan(:mirrors)
   hall.set_step([], :asha, own_answer)
-  ask_for_the_door(edit hall, [:stumped], :bast)
+  put_step_and_doors(edit hall, [:stumped], :bast)
   mirrors.copy_from(hall)
   earlier = copy mirrors
   expect earlier.step_count() == 2
@@ -115,7 +115,7 @@ test "a copy is refused for a step that has no coin here, but a stump is still f
 test "a copy is refused for a piece that's struck out here, however deep in the plan" {
   var hall = Plan(:hall), serpent = Plan(:serpent)
   hall.set_step([], :asha, own_answer)
-  ask_for_the_door(edit hall, [:stumped], :bast)
+  put_step_and_doors(edit hall, [:stumped], :bast)
   serpent.set_door([], :moon)
   expect serpent.copy_from(hall) fails Refusal.unfit_question
   expect outline(serpent) == ["Moon 20/1"]
@@ -124,7 +124,7 @@ test "a copy is refused for a piece that's struck out here, however deep in the 
 test "a step that can't be reached here is dropped from a copy, and doesn't stop it" {
   var hall = Plan(:hall), quarry = Plan(:quarry)
   hall.set_step([], :bast, :fact(:means_yes(:ka)))
-  ask_for_the_door(edit hall, [ka], :asha)
+  put_step_and_doors(edit hall, [ka], :asha)
   hall.set_door([zu], :moon)
   quarry.copy_from(hall)
   expect outline(quarry) == ["Bast 8/1", "ZU Moon 8/0"]

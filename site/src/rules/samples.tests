@@ -12,8 +12,8 @@ pub const nested_sun = Question.would_say(:you, :ka, :fact(:is_safe(:sun)))
 pub const nested_whim = Question.would_say(:you, :ka, :fact(:has_nature(:bast, :whimsical)))
 pub const own_answer = Question.fact(:you_answer(:ka))
 
-// Asks `nested_sun`, and opens the Sun door on KA and the Moon door on ZU.
-pub fn ask_for_the_door(edit plan: Plan, route: Route, sphinx: Sphinx) {
+// Sets a step that asks `nested_sun`, and opens the Sun door on KA and the Moon door on ZU.
+pub fn put_step_and_doors(edit plan: Plan, route: Route, sphinx: Sphinx) {
   plan.set_step(route, sphinx, nested_sun)
   plan.set_door(route + [ka], :sun)
   plan.set_door(route + [zu], :moon)
