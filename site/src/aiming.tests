@@ -1,65 +1,15 @@
 // Where a dragged piece lights up, and where it lands. These need layout, so they run in Chromium.
 import random
-import test_tabs { BoundingBox, BrowserTab, css, open_blank_tab, wait }
+import test_tabs { BoundingBox, BrowserTab, css, wait }
+import ./helpers/dragger {
+  Point, Pointer, let_go, lift, lit, middle, move_over, move_to, open_window,
+}
 import ./helpers/player { add, text_of, usual_question }
 import ./rules/draft { Draft, Spot, spot_name }
 import ./rules/pieces { Piece }
 import ./rules/tablet { Tablet }
 
 with test_tabs
-
-type Pointer = mouse | finger
-
-// A place in the window.
-data Point { x: F64, y: F64 }
-
-fn open_window(pointer: Pointer, width: Int, height: Int) -> BrowserTab {
-  tab = open_blank_tab()
-  if pointer == :finger { tab.add_touch_screen() }
-  tab.resize(width, height)
-  tab.visit("/")
-  tab.set_frame_rate(4)
-  tab
-}
-
-fn middle(box: BoundingBox) -> Point {
-  Point { x: box.x + box.width / 2.0, y: box.y + box.height / 2.0 }
-}
-
-// This goes by the tray, which stays put whatever the tablet does.
-fn move_to(tab: BrowserTab, pointer: Pointer, point: Point) {
-  tray = tab.bounding_box(css(".tray"))
-  (x, y) = (point.x - tray.x, point.y - tray.y)
-  match pointer {
-    :mouse => tab.point_at(css(".tray"), x, y)
-    :finger => tab.finger_move(css(".tray"), x, y)
-  }
-}
-
-fn lift(tab: BrowserTab, pointer: Pointer, piece: Piece) {
-  button = css(".shelf button", text: piece.label)
-  tab.hover(css(".reading"))
-  match pointer {
-    :mouse => {
-      tab.point_at(button, 10.0, 10.0)
-      tab.pointer_down()
-      tab.point_at(button, 20.0, 20.0)
-    }
-    :finger => tab.finger_down(button, 10.0, 10.0)
-  }
-
-  wait(1s)
-  expect text_of(tab, ".held") == piece.label
-}
-
-fn let_go(tab: BrowserTab, pointer: Pointer) {
-  if pointer == :mouse { tab.pointer_up() } else { tab.finger_up() }
-}
-
-// The spot that's lit, such as "1.2".
-fn lit(tab: BrowserTab) -> Text? {
-  if tab.count(css(".target")) == 0 { none } else { tab.attribute(css(".target"), "data-spot") }
-}
 
 // Drops a piece at a point that's chosen once it has lifted, with a hand that shakes from none to
 // five times. The gap has to stay lit, and each drop has to give the same question.
@@ -127,7 +77,7 @@ test "a fact that's aimed at a link replaces it" {
   lift(tab, :mouse, :door)
   move_to(tab, :mouse, middle(tab.bounding_box("Select piece 1")))
   expect lit(tab) == "1"
-  tab.pointer_up()
+  let_go(tab, :mouse)
   expect text_of(tab, ".reading") == "Is the Sun door safe?"
 }
 
@@ -170,7 +120,7 @@ test "whatever the question and the window, a piece lights what it's over, and l
       expect lit(tab) == spot_name(spot) and layout(tab) == at_rest
     }
 
-    tab.pointer_up()
+    let_go(tab, :mouse)
     model.snap(piece, aimed)
     expect shows(tab, model.draft)
   }
@@ -191,33 +141,31 @@ test "if the tablet changes under a pointer that's still, a piece lands on what'
   wait(1s)
   lit_spot = left.spots().first_where(spot => lit(tab) == spot_name(spot))
     else panic("the piece is over the tablet, so something is lit")
-  tab.pointer_up()
+  let_go(tab, :mouse)
   expect left.replaced(lit_spot, Piece.door.blank()) is some(wanted) and shows(tab, wanted)
-}
-
-fn carry_to_bare_tablet(tab: BrowserTab, piece: Piece) {
-  lift(tab, :mouse, piece)
-  tab.point_at(css(".tablet"), 6.0, 6.0)
 }
 
 test "with no gap or selection, the bare tablet takes a link, and a fact only in place of one" {
   tab = open_window(:mouse, 1280, 800)
   add(tab, [:door])
-  carry_to_bare_tablet(tab, :denial)
+  lift(tab, :mouse, :denial)
+  move_over(tab, :mouse, css(".tablet"))
   expect lit(tab) == "1"
-  tab.pointer_up()
+  let_go(tab, :mouse)
   expect text_of(tab, ".reading") == "Is it true that the Sun door is not safe?"
 
-  carry_to_bare_tablet(tab, :meaning)
+  lift(tab, :mouse, :meaning)
+  move_over(tab, :mouse, css(".tablet"))
   expect lit(tab) is none
-  tab.pointer_up()
+  let_go(tab, :mouse)
   expect text_of(tab, ".reading") == "Is it true that the Sun door is not safe?"
   expect tab.has_text(css(".toasts"), "There’s no gap for that.")
 
   tab.click("Undo")
-  carry_to_bare_tablet(tab, :meaning)
+  lift(tab, :mouse, :meaning)
+  move_over(tab, :mouse, css(".tablet"))
   expect lit(tab) == "1"
-  tab.pointer_up()
+  let_go(tab, :mouse)
   expect text_of(tab, ".reading") == "Does KA mean yes?"
 }
 
@@ -240,10 +188,11 @@ test "on any tablet, a drop on the bare part does what a click does, and lights 
   add(clicked, built + [piece])
   add(dropped, built)
 
-  carry_to_bare_tablet(dropped, piece)
+  lift(dropped, :mouse, piece)
+  move_over(dropped, :mouse, css(".tablet"))
   light = lit(dropped)
   spot = model.draft.spots().first_where(spot => light == spot_name(spot))
-  dropped.pointer_up()
+  let_go(dropped, :mouse)
   expect (spot is none) == clicked.is_visible("Dismiss")
   expect text_of(dropped, ".tablet, .toast") == text_of(clicked, ".tablet, .toast")
   if spot is some(lit_spot) { model.snap(piece, lit_spot) }
@@ -256,7 +205,7 @@ test "a place that would refuse a piece isn't lit, and the drop says why" {
   lift(tab, :mouse, :either)
   move_to(tab, :mouse, middle(tab.bounding_box("Gap 1.2")))
   expect lit(tab) is none
-  tab.pointer_up()
+  let_go(tab, :mouse)
   expect tab.count(css(".block")) == 7 and tab.has_text(css(".toasts"), "The tablet is full.")
 }
 
@@ -273,7 +222,7 @@ test "on a phone, the largest question's gaps are uncovered, and the last takes 
   lift(tab, :finger, :door)
   move_to(tab, :finger, middle(tab.bounding_box("Gap 1.2")))
   expect lit(tab) == "1.2"
-  tab.finger_up()
+  let_go(tab, :finger)
   expect tab.count(css(".block")) == 9 and text_of(tab, ".reading") == "7 gaps left to fill."
   expect not tab.overflows_horizontally(css("html"))
 }

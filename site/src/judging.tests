@@ -1,4 +1,5 @@
 import test_tabs { css }
+import ./helpers/dragger { carry, let_go }
 import ./helpers/planner {
   ask_usual_question, choose, confirm, go_to_weakness, lines, odds, open_plan, put_door,
   put_usual_doors, standing_at,
@@ -90,11 +91,8 @@ test "a stumped branch goes when it can't come, and one Undo brings it back" {
 test "the Serpent's plan is sure without the piece that's struck out" {
   tab = open_plan("The Serpent")
   expect tab.is_disabled("what would she say if asked")
-  (tray, piece) = (tab.bounding_box(css(".tray")), tab.bounding_box("what would she say if asked"))
-  tab.point_at(css(".tray"), piece.x - tray.x + 10.0, piece.y - tray.y + 10.0)
-  tab.pointer_down()
-  tab.point_at("Gap 1", 10.0, 10.0)
-  tab.pointer_up()
+  carry(tab, :would_say, "Gap 1")
+  let_go(tab, :mouse)
   expect tab.count(css(".block")) == 0
 
   tab.drag("and", "Gap 1")

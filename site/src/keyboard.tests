@@ -1,4 +1,5 @@
 import test_tabs { BrowserTab, css, open_tab }
+import ./helpers/dragger { let_go, move_over, press }
 import ./helpers/planner {
   ask_usual_question, choose, go_to_weakness, lines, odds, open_plan, plan_in_two_pieces,
 }
@@ -80,12 +81,11 @@ test "choosing a branch with no coin during a drag leaves nothing in the hand" {
   tab.resize(1366, 1200)
   ask_usual_question(tab, "Asha")
   planned = lines(tab)
-  tab.point_at("not", 10.0, 10.0)
-  tab.pointer_down()
-  if each(false, true) { tab.point_at(css(".tablet"), 10.0, 10.0) }
+  press(tab, :mouse, :denial)
+  if each(false, true) { move_over(tab, :mouse, css(".tablet")) }
   tab.press_in("Go to the first weak branch", "enter")
-  tab.point_at(css("h1"), 10.0, 10.0)
-  tab.pointer_up()
+  move_over(tab, :mouse, css("h1"))
+  let_go(tab, :mouse)
   expect lines(tab) == planned
 
   tab.click("Round")

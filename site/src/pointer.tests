@@ -1,76 +1,47 @@
-import test_tabs { BrowserTab, css, open_blank_tab, open_tab, wait }
-
 // These need layout, so they run in Chromium.
+import test_tabs { BrowserTab, css, open_tab }
+import ./helpers/dragger { button_of, carry, let_go, lit, move_over, open_window, press }
 import ./helpers/player { add, text_of, usual_question }
 import ./rules/chambers { Chamber }
 import ./rules/pieces { Piece }
 
 with test_tabs
 
-fn open_wide() -> BrowserTab {
-  tab = open_tab("/")
-  tab.resize(1366, 900)
-  tab
-}
-
-fn open_phone() -> BrowserTab {
-  tab = open_blank_tab()
-  tab.add_touch_screen()
-  tab.resize(390, 1400)
-  tab.visit("/")
-  tab
-}
-
-// A step won't aim at a disabled button, as a player can. So this finds where a piece lies in the
-// tray, whether or not it's struck out.
-fn place_in_tray(tab: BrowserTab, piece: Str) -> (F64, F64) {
-  (tray, button) = (tab.bounding_box(css(".tray")), tab.bounding_box(piece))
-  (button.x - tray.x + 10.0, button.y - tray.y + 10.0)
-}
-
-fn carry(tab: BrowserTab, piece: Str, to: Str) {
-  (x, y) = place_in_tray(tab, piece)
-  tab.point_at(css(".tray"), x, y)
-  tab.pointer_down()
-  tab.point_at(to, 10.0, 10.0)
-  tab.point_at(to, 12.0, 12.0)
-}
-
 test "a dragged piece fills the gap, or wraps the piece, that it's dropped on" {
-  tab = open_wide()
+  tab = open_window(:mouse, 1366, 900)
   add(tab, [:either])
-  carry(tab, "a door is safe", "Gap 1.2")
-  expect tab.attribute(css(".target"), "data-spot") == "1.2"
-  tab.pointer_up()
-  carry(tab, "a word means yes", css(".tablet"))
-  tab.pointer_up()
+  carry(tab, :door, "Gap 1.2")
+  expect lit(tab) == "1.2"
+  let_go(tab, :mouse)
+  carry(tab, :meaning, css(".tablet"))
+  let_go(tab, :mouse)
   tab.drag("not", "Select piece 1.2")
   expect text_of(tab, ".reading") == "Is it true that KA means yes or the Sun door is not safe?"
 }
 
 test "a piece that's dropped on the bare tablet fills the selected gap" {
-  tab = open_wide()
+  tab = open_window(:mouse, 1366, 900)
   add(tab, [:either])
   tab.click("Gap 1.2")
-  carry(tab, "a door is safe", css(".tablet"))
-  tab.pointer_up()
+  carry(tab, :door, css(".tablet"))
+  let_go(tab, :mouse)
   expect tab.attribute(css(".block.piece-fact"), "data-spot") == "1.2"
 }
 
 test "a drop on the bare tablet does what a click does, whatever is selected" {
   set_time_limit(120s)
-  tab = open_wide()
-  for piece in ["or", "or", "a door is safe"] { tab.click(css(".shelf button", text: piece)) }
+  tab = open_window(:mouse, 1366, 900)
+  for piece in [Piece.either, :either, :door] { tab.click(button_of(piece)) }
   for selection in ["Select piece 1", "Select piece 1.1.1", "Gap 1.1.2", "Gap 1.2"] {
-    for piece in ["a word means yes", "not"] {
+    for piece in [Piece.meaning, :denial] {
       tab.click(selection)
-      tab.click(piece)
+      tab.click(piece.label)
       clicked = text_of(tab, ".tablet")
       tab.click("Undo")
 
       tab.click(selection)
       carry(tab, piece, css(".tablet"))
-      tab.pointer_up()
+      let_go(tab, :mouse)
       expect text_of(tab, ".tablet") == clicked
       tab.click("Undo")
     }
@@ -78,15 +49,15 @@ test "a drop on the bare tablet does what a click does, whatever is selected" {
 }
 
 test "a drag that's canceled, dropped elsewhere or put back adds nothing" {
-  tab = open_wide()
-  carry(tab, "and", "Gap 1")
+  tab = open_window(:mouse, 1366, 900)
+  carry(tab, :both, "Gap 1")
   expect text_of(tab, ".held") == "and"
   tab.press("escape")
-  tab.pointer_up()
+  let_go(tab, :mouse)
   tab.drag("or", css("h1"))
-  carry(tab, "not", "Gap 1")
-  tab.point_at(css(".shelf button", text: "not"), 10.0, 10.0)
-  tab.pointer_up()
+  carry(tab, :denial, "Gap 1")
+  move_over(tab, :mouse, button_of(:denial))
+  let_go(tab, :mouse)
   expect tab.count(css(".held, .block")) == 0
 
   tab.click("a door is safe")
@@ -94,14 +65,13 @@ test "a drag that's canceled, dropped elsewhere or put back adds nothing" {
 }
 
 test "a finger taps a piece or rests to lift it, and an interrupted touch adds nothing" {
-  tab = open_phone()
+  tab = open_window(:finger, 390, 1400)
   tab.tap("not")
   for is_interrupted in [true, false] {
-    tab.finger_down("a door is safe", 10.0, 10.0)
-    wait(1s)
-    tab.finger_move("Gap 1.1", 10.0, 10.0)
+    press(tab, :finger, :door)
+    move_over(tab, :finger, "Gap 1.1")
     expect text_of(tab, ".held") == "a door is safe"
-    if is_interrupted { tab.cancel_touch() } else { tab.finger_up() }
+    if is_interrupted { tab.cancel_touch() } else { let_go(tab, :finger) }
   }
 
   expect text_of(tab, ".held, .reading") == "Is it true that the Sun door is not safe?"
@@ -123,22 +93,22 @@ test "a double click spends one coin, and nothing can be asked once they're gone
 }
 
 test "a struck-out piece doesn't lift, or reach the gap" {
-  tab = open_wide()
+  tab = open_window(:mouse, 1366, 900)
   tab.click("The Quarry")
-  carry(tab, "what would she say if asked", "Gap 1")
+  carry(tab, :would_say, "Gap 1")
   expect tab.count(css(".held")) == 0
-  tab.pointer_up()
+  let_go(tab, :mouse)
   expect tab.count(css(".block")) == 0 and tab.is_disabled("Undo")
   expect text_of(tab, ".purse") == "1 coin left"
 }
 
 test "a struck-out piece neither wraps nor replaces a piece, and leaves nothing to undo" {
-  tab = open_wide()
+  tab = open_window(:mouse, 1366, 900)
   tab.click("The Quarry")
   add(tab, [:door])
-  for piece in ["exactly when", "your answer is…"] {
+  for piece in [Piece.alike, :own_answer] {
     carry(tab, piece, "Select piece 1")
-    tab.pointer_up()
+    let_go(tab, :mouse)
     expect text_of(tab, ".reading") == "Is the Sun door safe?"
   }
 
@@ -147,28 +117,25 @@ test "a struck-out piece neither wraps nor replaces a piece, and leaves nothing 
 }
 
 test "a finger can't lift a struck-out piece, but can lift another afterward" {
-  tab = open_phone()
+  tab = open_window(:finger, 390, 1400)
   tab.tap("The Silence")
-  (x, y) = place_in_tray(tab, "your answer is…")
-  tab.finger_down(css(".tray"), x, y)
-  wait(1s)
+  press(tab, :finger, :own_answer)
   expect tab.count(css(".held")) == 0
-  tab.finger_move("Gap 1", 10.0, 10.0)
-  tab.finger_up()
+  move_over(tab, :finger, "Gap 1")
+  let_go(tab, :finger)
   expect tab.count(css(".block")) == 0
 
-  tab.finger_down("a door is safe", 10.0, 10.0)
-  wait(1s)
-  tab.finger_move("Gap 1", 10.0, 10.0)
-  tab.finger_up()
+  press(tab, :finger, :door)
+  move_over(tab, :finger, "Gap 1")
+  let_go(tab, :finger)
   expect text_of(tab, ".reading") == "Is the Sun door safe?"
 }
 
 test "a piece that's struck out in one chamber can be dragged in another" {
-  tab = open_wide()
+  tab = open_window(:mouse, 1366, 900)
   tab.click("The Serpent")
-  carry(tab, "what would she say if asked", "Gap 1")
-  tab.pointer_up()
+  carry(tab, :would_say, "Gap 1")
+  let_go(tab, :mouse)
   expect tab.count(css(".block")) == 0
 
   tab.click("The Mirrors")
@@ -178,10 +145,10 @@ test "a piece that's struck out in one chamber can be dragged in another" {
 }
 
 test "after a try at a struck-out piece, the chamber's own pieces are dragged and asked" {
-  tab = open_wide()
+  tab = open_window(:mouse, 1366, 900)
   tab.click("The Quarry")
-  carry(tab, "exactly when", "Gap 1")
-  tab.pointer_up()
+  carry(tab, :alike, "Gap 1")
+  let_go(tab, :mouse)
   tab.drag("and", "Gap 1")
   tab.drag("a door is safe", "Gap 1.1")
   tab.drag("a word means yes", "Gap 1.2")
@@ -194,47 +161,46 @@ test "after a try at a struck-out piece, the chamber's own pieces are dragged an
 }
 
 test "a piece that's carried into a chamber where it's struck out can't be dropped there" {
-  tab = open_wide()
+  tab = open_window(:mouse, 1366, 900)
   tab.click("The Mirrors")
-  carry(tab, "what would she say if asked", "Gap 1")
+  carry(tab, :would_say, "Gap 1")
   tab.press_in("The Mirrors", "right")
   expect text_of(tab, ".briefing h2") == "III. The Quarry"
-  tab.point_at("Gap 1", 10.0, 10.0)
-  tab.pointer_up()
+  move_over(tab, :mouse, "Gap 1")
+  let_go(tab, :mouse)
   expect tab.count(css(".held, .block")) == 0 and tab.is_disabled("Undo")
   expect tab.has_text(css(".toasts"), "That piece can’t be used in this chamber.")
 }
 
 test "a piece that's struck out between the press and the move doesn't lift" {
-  tab = open_wide()
+  tab = open_window(:mouse, 1366, 900)
   tab.click("The Mirrors")
-  tab.point_at("exactly when", 10.0, 10.0)
-  tab.pointer_down()
+  press(tab, :mouse, :alike)
   tab.press_in("The Mirrors", "right")
   expect text_of(tab, ".briefing h2") == "III. The Quarry"
-  tab.point_at("Gap 1", 10.0, 10.0)
+  move_over(tab, :mouse, "Gap 1")
   expect tab.count(css(".held")) == 0
-  tab.pointer_up()
+  let_go(tab, :mouse)
   expect tab.count(css(".block")) == 0
 }
 
 test "in every chamber, a piece can be dragged just if it isn't struck out" {
   set_time_limit(120s)
-  tab = open_wide()
+  tab = open_window(:mouse, 1366, 900)
   for chamber in Chamber.all {
     tab.click(chamber.title)
     add(tab, [:either])
     for piece in Piece.all {
       tab.click("Gap 1.2")
-      is_offered = tab.is_enabled(css(".shelf button", text: piece.label))
-      carry(tab, css(".shelf button", text: piece.label), "Gap 1.1")
+      is_offered = tab.is_enabled(button_of(piece))
+      carry(tab, piece, "Gap 1.1")
       expect (tab.count(css(".held")) == 1) == is_offered
-      tab.pointer_up()
+      let_go(tab, :mouse)
       expect (tab.count(css(".block")) == 2) == is_offered
       if is_offered {
         tab.click("Undo")
       } else {
-        expect tab.attribute(css(".target"), "data-spot") == "1.2"
+        expect lit(tab) == "1.2"
         tab.click("Gap 1.2")
       }
     }
@@ -245,14 +211,13 @@ test "in every chamber, a piece can be dragged just if it isn't struck out" {
 }
 
 test "a piece doesn't lift if the last coin was spent between the press and the move" {
-  tab = open_wide()
+  tab = open_window(:mouse, 1366, 900)
   tab.click("The Mirrors")
   tab.click("a door is safe")
-  tab.point_at("not", 10.0, 10.0)
-  tab.pointer_down()
+  press(tab, :mouse, :denial)
   tab.press_in("Ask Asha", "enter")
-  tab.point_at(css("h1"), 10.0, 10.0)
-  tab.pointer_up()
+  move_over(tab, :mouse, css("h1"))
+  let_go(tab, :mouse)
   expect text_of(tab, ".held, .purse, .asked") == "0 coins left | Is the Sun door safe?"
 }
 
@@ -279,19 +244,18 @@ fn interrupt(tab: BrowserTab, interruption: Interruption) {
 test "whatever happens during a drag, letting go empties the hand, and the next drag works" {
   set_time_limit(120s)
   (interruption, is_lifted) = (each(Interruption.all), each(false, true))
-  tab = open_wide()
+  tab = open_window(:mouse, 1366, 900)
   tab.click("The Mirrors")
   tab.click("a door is safe")
   tab.click("Ask Asha")
   tab.click("The Quarry")
   tab.click("a door is safe")
 
-  tab.point_at("not", 10.0, 10.0)
-  tab.pointer_down()
-  if is_lifted { tab.point_at(css(".tablet"), 10.0, 10.0) }
+  press(tab, :mouse, :denial)
+  if is_lifted { move_over(tab, :mouse, css(".tablet")) }
   interrupt(tab, interruption)
-  tab.point_at(css("h1"), 10.0, 10.0)
-  tab.pointer_up()
+  move_over(tab, :mouse, css("h1"))
+  let_go(tab, :mouse)
 
   tab.click("The Gate")
   expect tab.count(css(".held, .block")) == 0
