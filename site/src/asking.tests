@@ -149,3 +149,18 @@ test "the whimsical sphinx uses both words" {
 
   expect heard.has("KA") and heard.has("ZU")
 }
+
+test "a double click spends one coin, and nothing can be asked once they're gone" {
+  tab = open_tab("/")
+  expect tab.is_disabled("Ask Asha") and text_of(tab, ".purse") == "2 coins left"
+  add(tab, [:meaning])
+  tab.double_click("Ask Asha")
+  expect text_of(tab, ".purse") == "1 coin left" and tab.count(css(".coin.spent")) == 1
+
+  tab.click("Reuse question 1")
+  tab.click("Ask Asha")
+  expect text_of(tab, ".asked") == "Does KA mean yes? | Does KA mean yes?"
+  expect text_of(tab, ".news")
+    == "Asha says KA. 8 situations remain. Your coins are gone, so you’ll have to open a door on a guess."
+  expect not tab.is_visible("Ask Asha") and tab.count(css(".coin.spent")) == 2
+}

@@ -1,6 +1,7 @@
 import test_tabs { css, open_tab }
 import ./helpers/planner {
-  ask_usual_question, choose, confirm, lines, open_plan, put_door, put_usual_doors, standing_at,
+  ask_usual_question, choose, confirm, go_to_weakness, lines, open_plan, put_door, put_usual_doors,
+  standing_at,
 }
 import ./helpers/player { add, follow_worked_answer, open_door, text_of, usual_question }
 
@@ -17,6 +18,20 @@ test "a plan reads as a tree of sentences, with a branch for each reply" {
     "If Asha says ZU, open the Moon door. A proof",
   ]
   expect text_of(tab, ".extent") == "1 of 12 steps, size 2"
+}
+
+test "a step that's folded away opens again for its weak branch, or for a change" {
+  tab = open_plan("The Gate")
+  ask_usual_question(tab, "Asha")
+  tab.press_in(css("[role=tree]"), "left")
+  expect lines(tab).size == 1
+  expect go_to_weakness(tab) == "After KA" and lines(tab).size == 3
+
+  choose(tab, "")
+  tab.press_in(css("[role=tree]"), "left")
+  expect lines(tab).size == 1
+  ask_usual_question(tab, "Bast")
+  expect lines(tab).size == 3
 }
 
 test "a branch with no coin left takes no step, and says why" {

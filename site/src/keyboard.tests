@@ -1,8 +1,5 @@
 import test_tabs { BrowserTab, css, open_tab }
-import ./helpers/dragger { let_go, move_over, press }
-import ./helpers/planner {
-  ask_usual_question, choose, go_to_weakness, lines, odds, open_plan, plan_in_two_pieces,
-}
+import ./helpers/planner { odds, open_plan, plan_in_two_pieces }
 import ./helpers/player { text_of }
 
 with test_tabs
@@ -60,36 +57,4 @@ test "a plan can be copied with the keyboard alone, and the focus comes back to 
   expect odds(tab) == "1, 0, 0, 0" and tab.is_focused("Copy a plan from…")
   use(tab, "Undo")
   expect odds(tab) == "0, 0, 0, 1"
-}
-
-test "a step that's folded away opens again for its weak branch, or for a change" {
-  tab = open_plan("The Gate")
-  ask_usual_question(tab, "Asha")
-  tab.press_in(css("[role=tree]"), "left")
-  expect lines(tab).size == 1
-  expect go_to_weakness(tab) == "After KA" and lines(tab).size == 3
-
-  choose(tab, "")
-  tab.press_in(css("[role=tree]"), "left")
-  expect lines(tab).size == 1
-  ask_usual_question(tab, "Bast")
-  expect lines(tab).size == 3
-}
-
-test "choosing a branch with no coin during a drag leaves nothing in the hand" {
-  tab = open_plan("The Mirrors")
-  tab.resize(1366, 1200)
-  ask_usual_question(tab, "Asha")
-  planned = lines(tab)
-  press(tab, :mouse, :denial)
-  if each(false, true) { move_over(tab, :mouse, css(".tablet")) }
-  tab.press_in("Go to the first weak branch", "enter")
-  move_over(tab, :mouse, css("h1"))
-  let_go(tab, :mouse)
-  expect lines(tab) == planned
-
-  tab.click("Round")
-  expect tab.count(css(".held, .block")) == 0
-  tab.drag("a word means yes", "Gap 1")
-  expect text_of(tab, ".held, .reading") == "Does KA mean yes?"
 }

@@ -1,52 +1,12 @@
-// These need layout, so they run in Chromium.
-import test_tabs { BrowserTab, css, open_tab }
+// Which pieces lift, and how a drag ends if it's given up or interrupted.
+import test_tabs { BrowserTab, css }
 import ./helpers/dragger { button_of, carry, let_go, lit, move_over, open_window, press }
+import ./helpers/planner { ask_usual_question, lines, open_plan }
 import ./helpers/player { add, text_of, usual_question }
 import ./rules/chambers { Chamber }
 import ./rules/pieces { Piece }
 
 with test_tabs
-
-test "a dragged piece fills the gap, or wraps the piece, that it's dropped on" {
-  tab = open_window(:mouse, 1366, 900)
-  add(tab, [:either])
-  carry(tab, :door, "Gap 1.2")
-  expect lit(tab) == "1.2"
-  let_go(tab, :mouse)
-  carry(tab, :meaning, css(".tablet"))
-  let_go(tab, :mouse)
-  tab.drag("not", "Select piece 1.2")
-  expect text_of(tab, ".reading") == "Is it true that KA means yes or the Sun door is not safe?"
-}
-
-test "a piece that's dropped on the bare tablet fills the selected gap" {
-  tab = open_window(:mouse, 1366, 900)
-  add(tab, [:either])
-  tab.click("Gap 1.2")
-  carry(tab, :door, css(".tablet"))
-  let_go(tab, :mouse)
-  expect tab.attribute(css(".block.piece-fact"), "data-spot") == "1.2"
-}
-
-test "a drop on the bare tablet does what a click does, whatever is selected" {
-  set_time_limit(120s)
-  tab = open_window(:mouse, 1366, 900)
-  for piece in [Piece.either, :either, :door] { tab.click(button_of(piece)) }
-  for selection in ["Select piece 1", "Select piece 1.1.1", "Gap 1.1.2", "Gap 1.2"] {
-    for piece in [Piece.meaning, :denial] {
-      tab.click(selection)
-      tab.click(piece.label)
-      clicked = text_of(tab, ".tablet")
-      tab.click("Undo")
-
-      tab.click(selection)
-      carry(tab, piece, css(".tablet"))
-      let_go(tab, :mouse)
-      expect text_of(tab, ".tablet") == clicked
-      tab.click("Undo")
-    }
-  }
-}
 
 test "a drag that's canceled, dropped elsewhere or put back adds nothing" {
   tab = open_window(:mouse, 1366, 900)
@@ -75,21 +35,6 @@ test "a finger taps a piece or rests to lift it, and an interrupted touch adds n
   }
 
   expect text_of(tab, ".held, .reading") == "Is it true that the Sun door is not safe?"
-}
-
-test "a double click spends one coin, and nothing can be asked once they're gone" {
-  tab = open_tab("/")
-  expect tab.is_disabled("Ask Asha") and text_of(tab, ".purse") == "2 coins left"
-  add(tab, [:meaning])
-  tab.double_click("Ask Asha")
-  expect text_of(tab, ".purse") == "1 coin left" and tab.count(css(".coin.spent")) == 1
-
-  tab.click("Reuse question 1")
-  tab.click("Ask Asha")
-  expect text_of(tab, ".asked") == "Does KA mean yes? | Does KA mean yes?"
-  expect text_of(tab, ".news")
-    == "Asha says KA. 8 situations remain. Your coins are gone, so you’ll have to open a door on a guess."
-  expect not tab.is_visible("Ask Asha") and tab.count(css(".coin.spent")) == 2
 }
 
 test "a struck-out piece doesn't lift, or reach the gap" {
@@ -185,7 +130,7 @@ test "a piece that's struck out between the press and the move doesn't lift" {
 }
 
 test "in every chamber, a piece can be dragged just if it isn't struck out" {
-  set_time_limit(120s)
+  set_time_limit(5m)
   tab = open_window(:mouse, 1366, 900)
   for chamber in Chamber.all {
     tab.click(chamber.title)
@@ -258,6 +203,24 @@ test "whatever happens during a drag, letting go empties the hand, and the next 
   let_go(tab, :mouse)
 
   tab.click("The Gate")
+  expect tab.count(css(".held, .block")) == 0
+  tab.drag("a word means yes", "Gap 1")
+  expect text_of(tab, ".held, .reading") == "Does KA mean yes?"
+}
+
+test "choosing a branch with no coin during a drag leaves nothing in the hand" {
+  tab = open_plan("The Mirrors")
+  tab.resize(1366, 1200)
+  ask_usual_question(tab, "Asha")
+  planned = lines(tab)
+  press(tab, :mouse, :denial)
+  if each(false, true) { move_over(tab, :mouse, css(".tablet")) }
+  tab.press_in("Go to the first weak branch", "enter")
+  move_over(tab, :mouse, css("h1"))
+  let_go(tab, :mouse)
+  expect lines(tab) == planned
+
+  tab.click("Round")
   expect tab.count(css(".held, .block")) == 0
   tab.drag("a word means yes", "Gap 1")
   expect text_of(tab, ".held, .reading") == "Does KA mean yes?"

@@ -1,8 +1,8 @@
-// Where a dragged piece lights up, and where it lands. These need layout, so they run in Chromium.
+// Where a dragged piece lights up, and where it lands.
 import random
 import test_tabs { BoundingBox, BrowserTab, css, wait }
 import ./helpers/dragger {
-  Point, Pointer, let_go, lift, lit, middle, move_over, move_to, open_window,
+  Point, Pointer, button_of, carry, let_go, lift, lit, middle, move_over, move_to, open_window,
 }
 import ./helpers/player { add, text_of, usual_question }
 import ./rules/draft { Draft, Spot, spot_name }
@@ -10,6 +10,18 @@ import ./rules/pieces { Piece }
 import ./rules/tablet { Tablet }
 
 with test_tabs
+
+test "a dragged piece fills the gap, or wraps the piece, that it's dropped on" {
+  tab = open_window(:mouse, 1366, 900)
+  add(tab, [:either])
+  carry(tab, :door, "Gap 1.2")
+  expect lit(tab) == "1.2"
+  let_go(tab, :mouse)
+  carry(tab, :meaning, css(".tablet"))
+  let_go(tab, :mouse)
+  tab.drag("not", "Select piece 1.2")
+  expect text_of(tab, ".reading") == "Is it true that KA means yes or the Sun door is not safe?"
+}
 
 // Drops a piece at a point that's chosen once it has lifted, with a hand that shakes from none to
 // five times. The gap has to stay lit, and each drop has to give the same question.
@@ -145,6 +157,15 @@ test "if the tablet changes under a pointer that's still, a piece lands on what'
   expect left.replaced(lit_spot, Piece.door.blank()) is some(wanted) and shows(tab, wanted)
 }
 
+test "a piece that's dropped on the bare tablet fills the selected gap" {
+  tab = open_window(:mouse, 1366, 900)
+  add(tab, [:either])
+  tab.click("Gap 1.2")
+  carry(tab, :door, css(".tablet"))
+  let_go(tab, :mouse)
+  expect tab.attribute(css(".block.piece-fact"), "data-spot") == "1.2"
+}
+
 test "with no gap or selection, the bare tablet takes a link, and a fact only in place of one" {
   tab = open_window(:mouse, 1280, 800)
   add(tab, [:door])
@@ -167,6 +188,26 @@ test "with no gap or selection, the bare tablet takes a link, and a fact only in
   expect lit(tab) == "1"
   let_go(tab, :mouse)
   expect text_of(tab, ".reading") == "Does KA mean yes?"
+}
+
+test "a drop on the bare tablet does what a click does, whatever is selected" {
+  set_time_limit(120s)
+  tab = open_window(:mouse, 1366, 900)
+  for piece in [Piece.either, :either, :door] { tab.click(button_of(piece)) }
+  for selection in ["Select piece 1", "Select piece 1.1.1", "Gap 1.1.2", "Gap 1.2"] {
+    for piece in [Piece.meaning, :denial] {
+      tab.click(selection)
+      tab.click(piece.label)
+      clicked = text_of(tab, ".tablet")
+      tab.click("Undo")
+
+      tab.click(selection)
+      carry(tab, piece, css(".tablet"))
+      let_go(tab, :mouse)
+      expect text_of(tab, ".tablet") == clicked
+      tab.click("Undo")
+    }
+  }
 }
 
 // Between them, these have gaps or none, room or none, and one piece or several.
