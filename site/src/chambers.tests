@@ -1,5 +1,5 @@
 import test_tabs { css, open_tab }
-import ./helpers/player { add, learn_door_from_asha, open_door, prove_through_asha, text_of }
+import ./helpers/player { add, open_door, text_of }
 import ./rules/chambers { Chamber }
 import ./rules/pieces { Piece }
 
@@ -65,73 +65,4 @@ test "a round whose door has been opened can't be come back to" {
   tab.click("The Mirrors")
   tab.click("The Gate")
   expect text_of(tab, ".purse, .asked, .verdict") == "2 coins left"
-}
-
-test "a proof earns a seal, which outlasts a reload" {
-  tab = open_tab("/")
-  prove_through_asha(tab)
-  tab.click("On to The Mirrors")
-  expect tab.is_focused(css("#briefing"))
-  prove_through_asha(tab)
-  tab.reload()
-  expect text_of(tab, ".sealed, .briefing h2") == "I | II | III. The Quarry"
-}
-
-test "luck earns no seal" {
-  tab = open_tab("/")
-  open_door(tab, :moon)
-  while not tab.is_visible("Safe, but only by luck") {
-    tab.click("Play this chamber again")
-    open_door(tab, :moon)
-  }
-
-  expect tab.count(css(".sealed")) == 0 and not tab.is_visible("On to The Mirrors")
-}
-
-test "opening the door that was proved unsafe earns no seal" {
-  tab = open_tab("/")
-  open_door(tab, learn_door_from_asha(tab).other())
-  expect text_of(tab, ".sealed, .verdict h2") == "Crocodiles"
-  expect tab.stored(:local, "seals") is none
-  expect text_of(tab, ".verdict button") == "Play this chamber again"
-}
-
-test "playing a sealed chamber again neither loses its seal nor adds one" {
-  tab = open_tab("/")
-  tab.click("The Mirrors")
-  prove_through_asha(tab)
-  tab.click("Play this chamber again")
-  prove_through_asha(tab)
-  tab.click("Play this chamber again")
-  open_door(tab, :sun)
-  expect text_of(tab, ".sealed") == "II"
-  expect tab.stored(:local, "seals") == `{"chambers":["mirrors"]}`
-}
-
-test "seals from two tabs add up" {
-  (first, second) = (open_tab("/"), open_tab("/"))
-  second.click("The Mirrors")
-  prove_through_asha(second)
-  prove_through_asha(first)
-  expect text_of(first, ".sealed") == "I | II" and text_of(second, ".sealed") == "I | II"
-  expect first.is_visible("On to The Quarry")
-}
-
-test "a chamber that was skipped still has to be proved" {
-  tab = open_tab("/")
-  tab.store(:local, "seals", `{"chambers":["quarry","hall","treasury","silence","serpent"]}`)
-  tab.click("The Mirrors")
-  prove_through_asha(tab)
-  expect text_of(tab, ".finale, .verdict button") == "Play this chamber again | On to The Gate"
-}
-
-test "the seventh seal ends the journey" {
-  tab = open_tab("/")
-  tab.store(
-    :local,
-    "seals",
-    `{"chambers":["mirrors","quarry","hall","treasury","silence","serpent"]}`,
-  )
-  prove_through_asha(tab)
-  expect tab.has_text(css(".verdict"), "All seven chambers are proved.")
 }

@@ -1,4 +1,5 @@
 import test_tabs { css, open_tab }
+import ./helpers/planner { open_plan }
 import ./helpers/player { add, follow_worked_answer, text_of }
 import ./rules/chambers { Chamber }
 
@@ -28,4 +29,16 @@ test "after a wasted coin, the hints offer a fresh start" {
   tab.click("Start this chamber over")
   tab.click("Build it for me")
   expect text_of(tab, ".purse, .reading") == "2 coins left | Are you truthful?"
+}
+
+test "a plan offers hints, but no worked answer" {
+  tab = open_plan("The Gate")
+  tab.click("Give me a hint")
+  tab.click("Another hint")
+  expect tab.count(css(".hint")) == 2 and tab.count(css(".hints button")) == 0
+  tab.click("Round")
+  expect tab.count(css(".hint")) == 0
+  tab.click("Give me a hint")
+  tab.click("Another hint")
+  expect tab.is_visible("Build it for me")
 }

@@ -1,11 +1,148 @@
-// Seals and records that were earned while the browser's storage was full.
-import test_tabs { BrowserTab, css, open_tab }
+// How seals and records are earned, and then how they're kept: across tabs, and when the browser's
+// storage is damaged, full or wiped.
+import test_tabs { BrowserTab, css, open_blank_tab, open_tab }
 import ./helpers/planner {
-  ask_usual_question, choose, lines, odds, open_plan, plan_in_two_pieces, put_door,
+  ask_usual_question, choose, confirm, lines, odds, open_plan, plan_in_two_pieces, put_door,
+  put_usual_doors, standing_at,
 }
-import ./helpers/player { prove_through_asha, text_of }
+import ./helpers/player { add, learn_door_from_asha, open_door, prove_through_asha, text_of }
 
 with test_tabs
+
+test "a proof earns a seal, which outlasts a reload" {
+  tab = open_tab("/")
+  prove_through_asha(tab)
+  tab.click("On to The Mirrors")
+  expect tab.is_focused(css("#briefing"))
+  prove_through_asha(tab)
+  tab.reload()
+  expect text_of(tab, ".sealed, .briefing h2") == "I | II | III. The Quarry"
+}
+
+test "luck earns no seal" {
+  tab = open_tab("/")
+  open_door(tab, :moon)
+  while not tab.is_visible("Safe, but only by luck") {
+    tab.click("Play this chamber again")
+    open_door(tab, :moon)
+  }
+
+  expect tab.count(css(".sealed")) == 0 and not tab.is_visible("On to The Mirrors")
+}
+
+test "opening the door that was proved unsafe earns no seal" {
+  tab = open_tab("/")
+  open_door(tab, learn_door_from_asha(tab).other())
+  expect text_of(tab, ".sealed, .verdict h2") == "Crocodiles"
+  expect tab.stored(:local, "seals") is none
+  expect text_of(tab, ".verdict button") == "Play this chamber again"
+}
+
+test "playing a sealed chamber again neither loses its seal nor adds one" {
+  tab = open_tab("/")
+  tab.click("The Mirrors")
+  prove_through_asha(tab)
+  tab.click("Play this chamber again")
+  prove_through_asha(tab)
+  tab.click("Play this chamber again")
+  open_door(tab, :sun)
+  expect text_of(tab, ".sealed") == "II"
+  expect tab.stored(:local, "seals") == `{"chambers":["mirrors"]}`
+}
+
+test "a chamber that was skipped still has to be proved" {
+  tab = open_tab("/")
+  tab.store(:local, "seals", `{"chambers":["quarry","hall","treasury","silence","serpent"]}`)
+  tab.click("The Mirrors")
+  prove_through_asha(tab)
+  expect text_of(tab, ".finale, .verdict button") == "Play this chamber again | On to The Gate"
+}
+
+test "the seventh seal ends the journey" {
+  tab = open_tab("/")
+  tab.store(
+    :local,
+    "seals",
+    `{"chambers":["mirrors","quarry","hall","treasury","silence","serpent"]}`,
+  )
+  prove_through_asha(tab)
+  expect tab.has_text(css(".verdict"), "All seven chambers are proved.")
+}
+
+fn start_over(tab: BrowserTab) {
+  choose(tab, "")
+  tab.click("Empty this branch")
+}
+
+fn plan_in_three_pieces(tab: BrowserTab) {
+  add(tab, [:meaning])
+  confirm(tab, "Asha")
+  expect lines(tab).size == 2 and standing_at(tab, "KA") == "1 coin left | Still possible: 8 of 8"
+  ask_usual_question(tab, "Asha")
+  put_usual_doors(tab, "KA/")
+}
+
+test "the record is the smallest sure plan so far, and outlasts a reload" {
+  set_time_limit(120s)
+  tab = open_plan("The Gate")
+  plan_in_three_pieces(tab)
+  expect text_of(tab, ".record") == "Gold seal. Smallest sure plan: 3 pieces."
+  start_over(tab)
+  plan_in_two_pieces(tab)
+  expect text_of(tab, ".record") == "Gold seal. Smallest sure plan: 2 pieces."
+  start_over(tab)
+  plan_in_three_pieces(tab)
+  planned = lines(tab)
+
+  tab.reload()
+  expect text_of(tab, ".briefing h2, .record") == "II. The Mirrors"
+  tab.click("The Gate, gold seal")
+  tab.click("Plan")
+  expect lines(tab) == planned and odds(tab) == "1, 0, 0, 0"
+  expect text_of(tab, ".gilded, .record") == "I | Gold seal. Smallest sure plan: 2 pieces."
+}
+
+test "a gold seal counts with the plain ones, and every seal has an icon" {
+  tab = open_blank_tab()
+  tab.store(:local, "seals", `{"chambers":["quarry","hall","treasury","silence","serpent"]}`)
+  tab.visit("/")
+  tab.click("Plan")
+  plan_in_two_pieces(tab)
+  expect tab.count(css(".sealed")) == 6 and tab.count(css(".medallion svg")) == 6
+  expect text_of(tab, ".gilded:has(svg)") == "I" and tab.is_visible("The Quarry, proved")
+
+  tab.click("The Mirrors")
+  tab.click("Round")
+  prove_through_asha(tab)
+  expect tab.has_text(css(".verdict"), "All seven chambers are proved.")
+  expect text_of(tab, ".gilded, .record") == "I"
+}
+
+test "seals from two tabs add up" {
+  (first, second) = (open_tab("/"), open_tab("/"))
+  second.click("The Mirrors")
+  prove_through_asha(second)
+  prove_through_asha(first)
+  expect text_of(first, ".sealed") == "I | II" and text_of(second, ".sealed") == "I | II"
+  expect first.is_visible("On to The Quarry")
+}
+
+test "gold from two tabs adds up" {
+  (first, second) = (open_plan("The Gate"), open_plan("The Mirrors"))
+  plan_in_two_pieces(second)
+  plan_in_two_pieces(first)
+  expect text_of(first, ".gilded") == "I | II" and text_of(second, ".gilded") == "I | II"
+}
+
+test "a sure plan whose seal wasn't kept earns it again, and an unsure one doesn't" {
+  tab = open_plan("The Silence")
+  plan_in_two_pieces(tab)
+  tab.click("The Mirrors")
+  plan_in_two_pieces(tab)
+  tab.store(:local, "gold", "damaged")
+  tab.reload()
+  expect text_of(tab, ".gilded") == "II"
+}
 
 test "a gold seal that couldn't be saved is saved with the next plan" {
   tab = open_plan("The Gate")
