@@ -1,5 +1,7 @@
 import test_tabs { BrowserTab, css, open_tab }
-import ./helpers/player { add, learn_door_from_asha, oasis_door, open_door, pick, text_of }
+import ./helpers/player {
+  add, learn_door_from_asha, oasis_door, open_door, pick, text_of, usual_question,
+}
 import ./rules/situation { Door }
 
 with test_tabs
@@ -34,6 +36,18 @@ test "a player who reasons from the replies gets a proved win, deal after deal" 
       == "Asha says {yes}. That was a truthful yes. | Asha says {reply}. That was a truthful {meaning}."
     tab.click("Play this chamber again")
   }
+}
+
+test "the usual question proves the Gate with one coin, as forecast, and earns a plain seal" {
+  tab = open_tab("/")
+  for piece in ["what would she say if asked", "a door is safe"] { tab.click(piece) }
+  expect text_of(tab, ".reading") == usual_question
+  expect text_of(tab, ".outlook strong, .lesson")
+    == "If she says KA | Sun is proved | If she says ZU | Moon is proved"
+  tab.click("Ask Asha")
+  expect text_of(tab, ".purse, .situations h2") == "1 coin left | Still possible: 4 of 8"
+  open_door(tab, if text_of(tab, ".bubble") == "KA" { :sun } else { :moon })
+  expect text_of(tab, ".verdict h2") == "Safe, and proved" and tab.is_visible("The Gate, proved")
 }
 
 test "proving one door and opening the other loses" {

@@ -190,6 +190,25 @@ test "backing out, or a copy that's refused, changes nothing" {
   }
 }
 
+test "a copy that has two faults is refused for the first that a player would come to" {
+  tab = open_plan("The Treasury")
+  add(tab, [:meaning])
+  confirm(tab, "Asha")
+  choose(tab, "KA")
+  ask_usual_question(tab, "Bast")
+  tab.click("The Serpent")
+  copy_from(tab, "The Treasury")
+  expect report(tab).contains("it asks a question where no coin would be left in this chamber")
+
+  tab.click("The Treasury")
+  choose(tab, "")
+  ask_usual_question(tab, "Asha")
+  tab.click("The Serpent")
+  copy_from(tab, "The Treasury")
+  expect report(tab).contains("it uses a piece that’s struck out in this chamber")
+  expect lines(tab) == ["To begin, nothing is planned yet."]
+}
+
 test "an unconfirmed question stays through a refusal, and a copy drops only its own chamber's" {
   tab = open_plan("The Gate")
   ask_usual_question(tab, "Asha")

@@ -23,6 +23,17 @@ test "a dragged piece fills the gap, or wraps the piece, that it's dropped on" {
   expect text_of(tab, ".reading") == "Is it true that KA means yes or the Sun door is not safe?"
 }
 
+test "a drop ends the selection, so the next link goes round the whole question" {
+  tab = open_window(:mouse, 1366, 900)
+  add(tab, [:both, :door])
+  tab.click("Select piece 1.1")
+  tab.drag("a word means yes", "Gap 1.2")
+  expect text_of(tab, ".reading") == "Is it true that the Sun door is safe and KA means yes?"
+  tab.click(button_of(:denial))
+  expect text_of(tab, ".reading")
+    == "Is it true that it is not so that (the Sun door is safe and KA means yes)?"
+}
+
 // Drops a piece at a point that's chosen once it has lifted, with a hand that shakes from none to
 // five times. The gap has to stay lit, and each drop has to give the same question.
 fn drop_shakily(tab: BrowserTab, pointer: Pointer, piece: Piece, gap: Str, aim: fn() -> Point) {

@@ -1,7 +1,7 @@
 // A chamber's round and its plan share the panels, and neither disturbs the other.
 import test_tabs { css, open_tab }
 import ./helpers/planner { ask_usual_question, lines, open_plan, put_door, standing_at }
-import ./helpers/player { add, follow_worked_answer, open_door, text_of }
+import ./helpers/player { add, follow_worked_answer, open_door, text_of, usual_question }
 
 with test_tabs
 
@@ -74,4 +74,35 @@ test "each chamber has its own plan, and leaving one doesn't disturb its round" 
   expect text_of(tab, ".purse, .asked") == "1 coin left | Does KA mean yes?"
   tab.click("The Serpent")
   expect tab.count(css(".verdict")) == 0
+}
+
+test "each mode has its own sphinx, and only the round's hints are open in both" {
+  tab = open_tab("/")
+  tab.click("Give me a hint")
+  tab.click("Turn to Cleo")
+  hint = text_of(tab, ".hint")
+  tab.click("Plan")
+  expect text_of(tab, ".hint") == hint and tab.is_visible("Ask Asha here")
+  tab.click("Another hint")
+  tab.click(css(".segmented button", text: "Bast"))
+  tab.click("Round")
+  expect text_of(tab, ".hint") == hint and tab.is_visible("Ask Cleo")
+  tab.click("Plan")
+  expect tab.count(css(".hint")) == 2 and tab.is_visible("Ask Bast here")
+}
+
+test "each mode has its own tablet and Undo, which outlast a visit to another chamber" {
+  tab = open_plan("The Gate")
+  add(tab, [:would_say, :door])
+  tab.click("Round")
+  add(tab, [:meaning])
+  for destination in ["The Quarry", "Plan", "The Gate"] { tab.click(destination) }
+  expect text_of(tab, ".reading") == usual_question
+  tab.click("Undo")
+  expect text_of(tab, ".reading") == "1 gap left to fill."
+
+  tab.click("Round")
+  expect text_of(tab, ".reading") == "Does KA mean yes?"
+  tab.click("Undo")
+  expect tab.count(css(".block")) == 0 and tab.is_disabled("Undo")
 }

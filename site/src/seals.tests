@@ -118,6 +118,61 @@ test "a gold seal counts with the plain ones, and every seal has an icon" {
   expect text_of(tab, ".gilded, .record") == "I"
 }
 
+type Deed = plan | seal | gold
+
+fn perform(tab: BrowserTab, deed: Deed) {
+  tab.click(if deed == :seal { "Round" } else { "Plan" })
+  match deed {
+    :plan => tab.click("Sun door here")
+    :seal => prove_through_asha(tab)
+    :gold => plan_in_two_pieces(tab)
+  }
+}
+
+// Browsers already hold text like this, so the page has to go on reading it.
+const saved_texts: List<(Text, Text)> = [
+  ("gold", `{"smallest":[["gate",2]]}`),
+  (
+    "plan/gate",
+    `{"root":{"step":{"sphinx":"asha","question":{"would_say":["you","ka",{"fact":{"is_safe":"sun"}}]},"if_ka":{"door":"sun"},"if_zu":{"door":"moon"},"if_stumped":"empty"}}}`,
+  ),
+  ("seals", `{"chambers":["mirrors"]}`),
+]
+
+test "a plan, its record and a seal are saved as just this text, and a fresh page opens it" {
+  set_time_limit(120s)
+  tab = open_plan("The Gate")
+  plan_in_two_pieces(tab)
+  planned = lines(tab)
+  tab.click("The Mirrors")
+  perform(tab, :seal)
+  expect tab.stored_keys(:local).sorted() == saved_texts.map(saved => saved.0)
+  for (key, text) in saved_texts { expect tab.stored(:local, key) == text }
+
+  fresh = open_blank_tab(browser: "another")
+  for (key, text) in saved_texts { fresh.store(:local, key, text) }
+  fresh.visit("/")
+  expect text_of(fresh, ".sealed, .briefing h2") == "I | II | III. The Quarry"
+  expect fresh.is_visible("The Mirrors, proved")
+  fresh.click("The Gate, gold seal")
+  fresh.click("Plan")
+  expect lines(fresh) == planned
+  expect text_of(fresh, ".record") == "Gold seal. Smallest sure plan: 2 pieces."
+}
+
+test "damaged plain seals cost no gold, and the next proof is saved in their place" {
+  tab = open_blank_tab()
+  tab.store(:local, "seals", "damaged")
+  tab.store(:local, "gold", `{"smallest":[["gate",2]]}`)
+  tab.visit("/")
+  expect text_of(tab, ".sealed, .briefing h2") == "I | II. The Mirrors"
+  expect text_of(tab, ".gilded") == "I"
+  prove_through_asha(tab)
+  tab.reload()
+  expect text_of(tab, ".sealed, .briefing h2") == "I | II | III. The Quarry"
+  expect text_of(tab, ".gilded") == "I"
+}
+
 test "seals from two tabs add up" {
   (first, second) = (open_tab("/"), open_tab("/"))
   second.click("The Mirrors")
@@ -171,17 +226,6 @@ test "a plain seal that couldn't be saved is saved with the next plan" {
 
   tab.reload()
   expect tab.is_visible("The Mirrors, proved") and tab.is_visible("The Gate, gold seal")
-}
-
-type Deed = plan | seal | gold
-
-fn perform(tab: BrowserTab, deed: Deed) {
-  tab.click(if deed == :seal { "Round" } else { "Plan" })
-  match deed {
-    :plan => tab.click("Sun door here")
-    :seal => prove_through_asha(tab)
-    :gold => plan_in_two_pieces(tab)
-  }
 }
 
 // A tab that's frozen misses another's saves.
@@ -239,9 +283,22 @@ test "of an unsaved record and another tab's, the smaller is kept" {
 const storage_size = 5 * 1024 * 1024
 
 // Unlike `set_storage_full`, this still lets a value be replaced by one that's no longer.
-fn fill_to_the_brim(tab: BrowserTab) {
+fn leave_room_for(tab: BrowserTab, characters: Int) {
   used = tab.stored_keys(:local).sum(key => key.size + (tab.stored(:local, key) else "").size)
-  tab.store(:local, "x", "x".repeat(storage_size - used - 1))
+  tab.store(:local, "x", "x".repeat(storage_size - used - 1 - characters))
+}
+
+test "with room for only one kind of seal, the page keeps what fits, and says so" {
+  set_time_limit(120s)
+  tab = open_plan("The Mirrors")
+  leave_room_for(tab, 26)
+  plan_in_two_pieces(tab)
+  tab.click("The Gate")
+  perform(tab, :seal)
+  expect tab.is_visible("The Gate, proved") and tab.is_visible("The Mirrors, gold seal")
+  expect tab.screen().contains("Your changes couldn't be saved on this device.")
+  tab.reload()
+  expect tab.is_visible("The Gate, proved") and text_of(tab, ".sealed") == "I"
 }
 
 // Leaves The Gate with a saved plan that isn't sure, and no room for anything more.
@@ -249,7 +306,7 @@ fn open_at_the_brim() -> BrowserTab {
   tab = open_plan("The Gate")
   ask_usual_question(tab, "Asha")
   for reply in ["KA", "ZU"] { put_door(tab, reply, "Moon") }
-  fill_to_the_brim(tab)
+  leave_room_for(tab, 0)
   tab
 }
 
