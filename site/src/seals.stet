@@ -4,7 +4,7 @@ import json { Json }
 import storage
 import ./rules/chambers { Chamber }
 import ./rules/honors { Honors }
-import ./rules/judgment { add_record, is_sure }
+import ./rules/judgment { is_sure }
 import ./rules/plan { Plan }
 import ./rules/round { Round }
 
@@ -12,7 +12,6 @@ data Seals { chambers: List<Chamber> = [] }
 
 Seals is Json
 
-// The size of each chamber's smallest sure plan so far. To have a record is to have a gold seal.
 data Gold { smallest: Map<Chamber, Int> = Map() }
 
 Gold is Json
@@ -32,23 +31,21 @@ live other_tabs = storage.watch("", on.outside_change: save_what_is_missing())
 live shown = Honors { sealed: @saved.value.chambers, records: @records }
 pub live records = @gold.value.smallest
 
-pub live unsealed = Chamber.all.filter(
-  chamber => not @saved.value.chambers.has(chamber) and not @records.has(chamber)
-)
+pub live unsealed = Chamber.all.filter(chamber => not @shown.has_seal(chamber))
 
 // The chamber comes from the round, so a proof in one can't seal another.
 pub fn award(round: Round) {
   proved require round.ending?.verdict == :proved
 
-  round.add_seal(edit @to_keep.sealed)
+  @to_keep.add_seal(round)
   save_shown()
 }
 
 pub fn award_gold(plan: Plan) {
   proved require is_sure(plan)
 
-  if @records.get(plan.chamber) is some(record) and record <= plan.size() { return }
-  add_record(plan, edit @to_keep.records)
+  if @shown.has_record(plan.chamber, plan.size()) { return }
+  @to_keep.add_record(plan)
   save_shown()
 }
 
@@ -71,7 +68,7 @@ fn save_what_is_missing() {
 // earns its own again.
 pub fn would_outlast_reload(saved_plan: Plan) -> Bool {
   var kept = stored()
-  if is_sure(saved_plan) { add_record(saved_plan, edit kept.records) }
+  if is_sure(saved_plan) { kept.add_record(saved_plan) }
   kept.covers(@shown)
 }
 

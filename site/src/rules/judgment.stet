@@ -115,20 +115,3 @@ pub fn is_sure(plan: Plan) -> Bool {
 
   first_weakness(plan) is none
 }
-
-// A sure plan gives its own chamber a record, or lowers the one that it has.
-pub fn add_record(plan: Plan, edit smallest: Map<Chamber, Int>) {
-  proved require is_sure(plan)
-  claim smallest.get(plan.chamber) is some(record)
-    and record <= plan.size()
-    and (record == plan.size() or record == (old smallest).get(plan.chamber))
-  claim every chamber, record in old smallest {
-    smallest.get(chamber) is some(now) and now <= record
-  }
-
-  claim every chamber: Chamber {
-    chamber == plan.chamber or smallest.get(chamber) == (old smallest).get(chamber)
-  }
-
-  smallest[plan.chamber] = min(plan.size(), smallest.get(plan.chamber) else plan.size())
-}

@@ -134,16 +134,6 @@ pub fn Round.name_door(edit self, door: Door) {
   @ending = Ending { door, verdict, truth: @truth }
 }
 
-// A proof seals its own chamber. No other gains a seal, or loses one.
-pub fn Round.add_seal(self, edit sealed: List<Chamber>) {
-  proved require @ending?.verdict == :proved
-  claim every chamber: Chamber {
-    sealed.has(chamber) == (chamber == @notebook.chamber or (old sealed).has(chamber))
-  }
-
-  if not sealed.has(@notebook.chamber) { sealed.push(@notebook.chamber) }
-}
-
 // A guess is never passed off as proof. In any situation where the player could have read the same
 // inscription and heard the same replies, a proved door is safe too.
 pub proof fn a_proved_door_was_no_gamble(round: Round, ending: Ending, other: Situation) {
