@@ -29,7 +29,7 @@ claim never uses Round.ask except [Round.toss_and_ask]
 claim never uses Storage.set except [seals.save_shown, plans.save]
 
 // Wherever a plan is saved, so are the seals that show.
-claim never uses plans.save except [planning.save_with_seals]
+claim never uses plans.save except [plans.save_with_seals]
 
 view Page() {
   <div class="page">

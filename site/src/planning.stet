@@ -1,13 +1,10 @@
 // The state of each chamber's plan. Nothing here reads or changes a round.
-import storage
 import widgets/toasts
 import ./bench { Bench }
 import ./desk { Desk }
 import ./game
 import ./plans
-import ./seals
 import ./rules/chambers { Chamber }
-import ./rules/judgment { is_sure }
 import ./rules/plan { Plan, Refusal, Route, max_steps }
 import ./rules/situation { Door }
 
@@ -18,13 +15,9 @@ pub table Mode | title: Str {
 
 pub var mode = Mode.round
 
-// What the browser was last known to hold, which tells another tab's change from one that this tab
-// couldn't save.
-var saved = Chamber.all.map(chamber => plans.load(chamber))
+var desks = plans.saved.map(plan => Desk(plan))
 
-var desks = @saved.map(plan => Desk(plan))
-
-live other_tabs = storage.watch(plans.key_prefix, on.outside_change: take_in_changes())
+live other_tabs = plans.watch(on.outside_change: @desks[Int(value.chamber)].take_in(value))
 
 pub live is_on = @mode == :plan
 pub live desk = @desks[Int(game.chamber)]
@@ -72,7 +65,7 @@ pub fn copy_from(chamber: Chamber) {
   }
 
   report_copy(chamber, outcome)
-  keep()
+  plans.keep(@plan)
 }
 
 fn report_copy(source: Chamber, outcome: Str) {
@@ -81,52 +74,12 @@ fn report_copy(source: Chamber, outcome: Str) {
 
 pub fn undo_change() {
   @desks[Int(game.chamber)].undo()
-  keep()
+  plans.keep(@plan)
 }
 
 fn change_plan(change: fn(edit Plan, Route) fails Refusal) {
   @desks[Int(game.chamber)].change(change) catch refusal { toasts.show(excuse(refusal)) }
-  keep()
-}
-
-fn gild(plan: Plan) {
-  if is_sure(plan) { seals.award_gold(plan) }
-}
-
-// A browser that was nearly full may have kept a sure plan, and not its seal.
-task gild_saved_plans {
-  for plan in copy @saved { gild(plan) }
-}
-
-fn keep() {
-  gild(@plan)
-  if @plan == @saved[Int(@plan.chamber)] { return }
-  if save_with_seals(@plan) {
-    @saved[Int(@plan.chamber)] = @plan
-  } else {
-    toasts.show("Your browser wouldn’t keep this plan, so it won’t outlast a reload.")
-  }
-}
-
-// The plan goes first, since a smaller one may make room for the seals. If there's still none, the
-// earlier plan is put back, or a reload would keep this change and lose a seal from before it.
-fn save_with_seals(plan: Plan) -> Bool {
-  claim if result { seals.save_shown called }
-
-  if not plans.save(plan) { return false }
-  seals.save_shown()
-  if seals.would_outlast_reload(plan) { return true }
-  is_put_back = plans.save(@saved[Int(plan.chamber)])
-  not is_put_back
-}
-
-fn take_in_changes() {
-  for chamber in Chamber.all {
-    found = plans.load(chamber)
-    if found == @saved[Int(chamber)] { continue }
-    @desks[Int(chamber)].take_in(found)
-    @saved[Int(chamber)] = found
-  }
+  plans.keep(@plan)
 }
 
 pub table excuse(refusal: Refusal) -> Text {
