@@ -1,7 +1,6 @@
 // Where a question is built: a tablet, its earlier states, and the sphinx whom it's meant for.
 import extra/undo { History }
 import ./rules/chambers { Chamber }
-import ./rules/draft { Draft }
 import ./rules/question { Question }
 import ./rules/situation { Sphinx }
 import ./rules/tablet { Refusal, Tablet }
@@ -18,7 +17,7 @@ pub fn Bench.new(chamber: Chamber) -> Bench { Bench { tablet: Tablet(chamber) } 
 pub fn Bench.holding(chamber: Chamber, addressed: Sphinx, question: Question?) -> Bench {
   var tablet = Tablet(chamber)
   if question is some(whole) {
-    tablet.put([], Draft.of(whole)) catch _ { panic("the question doesn’t suit this tablet") }
+    tablet.lay_out(whole) catch _ { panic("the question doesn’t suit this tablet") }
   }
 
   Bench { addressed, tablet }

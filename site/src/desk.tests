@@ -18,7 +18,11 @@ test "work on the tablet stays just as long as the chosen branch's own line does
 ) {
   var desk = Desk(Plan(:hall))
   for move in moves {
-    desk.bench.change(it => it.put([], Piece.both.blank()))
+    desk.bench.change(it => {
+      it.clear()
+      it.add(:both)
+    })
+
     (chosen, line) = (copy desk.chosen, line_at(desk.plan, desk.chosen))
     match move {
       :choose(pick) => desk.choose(Edit { pick, change: :empty }.route_in(desk.plan))

@@ -144,7 +144,7 @@ test "whatever the question and the window, a piece lights what it's over, and l
     }
 
     let_go(tab, :mouse)
-    model.snap(piece, aimed)
+    model.add(piece, aim: :spot(aimed))
     expect shows(tab, model.draft)
   }
 }
@@ -247,7 +247,7 @@ test "on any tablet, a drop on the bare part does what a click does, and lights 
   let_go(dropped, :mouse)
   expect (spot is none) == clicked.is_visible("Dismiss")
   expect text_of(dropped, ".tablet, .toast") == text_of(clicked, ".tablet, .toast")
-  if spot is some(lit_spot) { model.snap(piece, lit_spot) }
+  if spot is some(lit_spot) { model.add(piece, aim: :spot(lit_spot)) }
   expect shows(dropped, model.draft)
 }
 

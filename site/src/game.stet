@@ -93,19 +93,19 @@ pub action open_door(door: Door) {
   if @visit.round.ending?.verdict == :proved { seals.award(@visit.round) }
 }
 
-pub fn add_piece(piece: Piece) { change_tablet(it => it.add(piece)) }
-
-pub fn drop_piece(piece: Piece, aim: Aim) { change_tablet(it => it.drop(piece, aim)) }
+pub fn add_piece(piece: Piece, aim: Aim = :bare_tablet) {
+  change_tablet(it => it.add(piece, aim: aim))
+}
 
 pub fn remove_piece(spot: Spot) { change_tablet(it => it.remove(spot)) }
 
 pub fn reword(spot: Spot, reworded: Draft) { change_tablet(it => it.reword(spot, reworded)) }
 
-pub fn clear_tablet() { change_tablet(it => it.put([], :gap)) }
+pub fn clear_tablet() { change_tablet(it => it.clear()) }
 
 // Puts a whole question on the tablet, in place of what's there.
 pub fn lay_out(whole: Question) {
-  change_tablet(it => it.put([], Draft.of(whole)))
+  change_tablet(it => it.lay_out(whole))
   Window.focus("builder")
 }
 

@@ -65,7 +65,7 @@ fn take_aim() { @aim = under_pointer() }
 
 // This doesn't look under the pointer again, so the piece goes to what's lit.
 fn drop() {
-  if @held is some(piece) and @aim is some(aim) { game.drop_piece(piece, aim) }
+  if @held is some(piece) and @aim is some(aim) { game.add_piece(piece, aim: aim) }
   let_go()
 }
 

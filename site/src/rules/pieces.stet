@@ -28,6 +28,7 @@ pub table Piece.blank(self) -> Draft {
   :would_say  => :would_say(:you, :ka, :gap)
 }
 
+// Any other piece is a link, which holds one or two parts.
 pub fn Piece.is_fact(self) -> Bool { @blank() is :fact(_) }
 
 pub table Piece.is_offered_in(self, chamber: Chamber) -> Bool {

@@ -20,7 +20,7 @@ fn build(chamber: Chamber, whole: Draft) -> Tablet {
   for spot in whole.spots() {
     part = whole.at(spot) else panic("a draft lacks one of its own spots")
     tablet.add(piece_of(part))
-    tablet.put(spot, part.with_part(0, :gap).with_part(1, :gap))
+    tablet.reword(spot, part.with_part(0, :gap).with_part(1, :gap))
   }
 
   tablet
@@ -33,7 +33,7 @@ fn expect_asked_just_if_offered(chamber: Chamber, question: Question) {
   expect (round.ask(:asha, question, :ka) is not none) == is_offered
 
   if not is_offered {
-    expect tablet.put([], whole) fails Refusal.struck_out
+    expect tablet.lay_out(question) fails Refusal.struck_out
     expect round.notebook.exchanges.is_empty() and round.notebook.coins == chamber.coins
   } else if whole.spots().size <= 16 {
     expect build(chamber, whole).draft.question() == question

@@ -31,14 +31,8 @@ pub fn Tablet.target(self) -> Spot? {
   if @selected is some(spot) { spot } else { @draft.gaps().first() }
 }
 
-// Adds a piece that's clicked.
-pub fn Tablet.add(edit self, piece: Piece) {
-  claim if fails { identical(self, old self) }
-
-  @drop(piece, :bare_tablet)
-}
-
-pub fn Tablet.drop(edit self, piece: Piece, aim: Aim) {
+// Adds a piece from the tray. One that's dropped has an aim, and one that's clicked needs none.
+pub fn Tablet.add(edit self, piece: Piece, aim: Aim = :bare_tablet) {
   // It goes where `landing` said that it would, and nowhere else.
   claim match (old self).landing(piece, aim) {
     some(spot) => succeeds
@@ -60,8 +54,33 @@ pub fn Tablet.landing(self, piece: Piece, aim: Aim) -> Spot? {
   spot
 }
 
-// With no spot of its own, a piece goes to the target. Without one, a joining piece goes round the
-// whole question. A fact may replace a lone fact, but it's refused if it would wipe out more.
+// Takes a piece out. The first thing that it held moves up into its place.
+pub fn Tablet.remove(edit self, spot: [Int]) {
+  parts = (@draft.at(spot) else fail Refusal.no_such_spot).parts()
+  @put(spot, parts.first_where(part => part != :gap) else :gap)
+}
+
+// Puts in a piece whose fields have been set. That adds no piece, so the selection is still wanted.
+pub fn Tablet.reword(edit self, spot: [Int], reworded: Draft) {
+  claim @selected == old @selected
+  claim if succeeds { (old @draft).replaced(spot, reworded) == @draft }
+
+  selected = copy @selected
+  @put(spot, reworded)
+  @selected = selected
+}
+
+// Puts a whole question in place of what's there.
+pub fn Tablet.lay_out(edit self, question: Question) { @put([], Draft.of(question)) }
+
+pub fn Tablet.clear(edit self) { self = Tablet(@chamber) }
+
+pub fn Tablet.toggle_selection(edit self, take spot: Spot) {
+  @selected = if @selected == spot { none } else { spot }
+}
+
+// With no spot of its own, a piece goes to the target. Without one, a link goes round the whole
+// question. A fact may replace a lone fact, but it's refused if it would wipe out more.
 fn Tablet.spot_for(self, piece: Piece, aim: Aim) -> Spot {
   if aim is :spot(spot) { return spot }
   target = @target()
@@ -69,21 +88,16 @@ fn Tablet.spot_for(self, piece: Piece, aim: Aim) -> Spot {
   target else []
 }
 
-// A fact takes the place of what's at the spot, and a joining piece goes round it.
-pub fn Tablet.snap(edit self, piece: Piece, spot: [Int]) {
+// A fact takes the place of what's at the spot, and a link goes round it.
+fn Tablet.snap(edit self, piece: Piece, spot: [Int]) {
   claim if fails { identical(self, old self) }
 
   there = @draft.at(spot) else fail Refusal.no_such_spot
   @put(spot, piece.blank().with_part(0, there))
 }
 
-// Takes a piece out. The first thing that it held moves up into its place.
-pub fn Tablet.remove(edit self, spot: [Int]) {
-  parts = (@draft.at(spot) else fail Refusal.no_such_spot).parts()
-  @put(spot, parts.first_where(part => part != :gap) else :gap)
-}
-
-pub fn Tablet.put(edit self, spot: [Int], replacement: Draft) {
+// Makes a change, if the tablet can take what comes of it.
+fn Tablet.put(edit self, spot: [Int], replacement: Draft) {
   claim match (old @draft).replaced(spot, replacement) {
     some(wanted) => succeeds == (piece_count(wanted) <= 16 and offers_all(old @chamber, wanted))
       and if succeeds { @draft == wanted }
@@ -100,20 +114,6 @@ pub fn Tablet.put(edit self, spot: [Int], replacement: Draft) {
   self = Tablet { chamber: @chamber, draft }
 }
 
-// Puts in a piece whose fields have been set. That adds no piece, so the selection is still wanted.
-pub fn Tablet.reword(edit self, spot: [Int], reworded: Draft) {
-  claim @selected == old @selected
-  claim if succeeds { (old @draft).replaced(spot, reworded) == @draft }
-
-  selected = copy @selected
-  @put(spot, reworded)
-  @selected = selected
-}
-
-pub fn Tablet.toggle_selection(edit self, take spot: Spot) {
-  @selected = if @selected == spot { none } else { spot }
-}
-
 // Whatever is on the tablet, it takes any question that fits and has only its chamber's pieces, and
 // gives the same question back to be asked.
 pub fn any_fair_question_is_taken(take tablet: Tablet, question: Question) -> Question? {
@@ -124,6 +124,6 @@ pub fn any_fair_question_is_taken(take tablet: Tablet, question: Question) -> Qu
     result is none
   }
 
-  tablet.put([], Draft.of(question)) catch _ { return none }
+  tablet.lay_out(question) catch _ { return none }
   tablet.draft.question()
 }

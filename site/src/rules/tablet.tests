@@ -34,7 +34,7 @@ test "a selected spot takes the next piece, and only that one" {
   expect tablet.draft == :joined(:both, meaning, :denial(door))
 }
 
-test "taking out a joining piece keeps the first thing that it held" {
+test "taking out a link keeps the first thing that it held" {
   var tablet = built([:door, :both, :meaning])
   tablet.remove([0])
   expect tablet.draft == :joined(:both, :gap, meaning)
