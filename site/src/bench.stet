@@ -14,7 +14,7 @@ pub type Bench {
 pub fn Bench.new(chamber: Chamber) -> Bench { Bench { tablet: Tablet(chamber) } }
 
 // The question has to be one that the chamber's tablet takes. There's nothing to undo.
-pub fn Bench.holding(chamber: Chamber, addressed: Sphinx, question: Question?) -> Bench {
+pub fn Bench.holding(chamber: Chamber, addressed: Sphinx, question: read Question?) -> Bench {
   var tablet = Tablet(chamber)
   if question is some(whole) {
     tablet.lay_out(whole) catch _ { panic("the question doesn’t suit this tablet") }

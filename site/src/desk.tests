@@ -23,7 +23,7 @@ test "work on the tablet stays just as long as the chosen branch's own line does
       it.add(:both)
     })
 
-    (chosen, line) = (copy desk.chosen, line_at(desk.plan, desk.chosen))
+    (chosen, line) = (copy desk.chosen.route, line_at(desk.plan, desk.chosen.route))
     match move {
       :choose(pick) => desk.choose(Edit { pick, change: :empty }.route_in(desk.plan))
       :change_here(next) => desk.change(
@@ -36,7 +36,8 @@ test "work on the tablet stays just as long as the chosen branch's own line does
       }
     }
 
-    is_same_branch = desk.chosen == chosen and line_at(desk.plan, chosen) == line
+    expect desk.plan.at(desk.chosen.route) == desk.chosen
+    is_same_branch = desk.chosen.route == chosen and line_at(desk.plan, chosen) == line
     expect (desk.bench.tablet.draft == Piece.both.blank()) == is_same_branch
     expect desk.bench.can_undo() == is_same_branch
   }

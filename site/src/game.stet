@@ -28,7 +28,7 @@ tested claim planning.desk.bench.tablet.chamber == @chamber
 pub live chamber = @visit.round.notebook.chamber
 
 // The panels show either the round or the plan's chosen branch, and only these values tell which.
-pub live notebook = if planning.is_on { planning.place.notebook } else { @visit.round.notebook }
+pub live notebook = if planning.is_on { planning.chosen.notebook } else { @visit.round.notebook }
 pub live ending = if planning.is_on { none } else { @visit.round.ending }
 live bench = if planning.is_on { planning.desk.bench } else { @visit.bench }
 pub live can_undo = if planning.is_on { planning.desk.can_undo() } else { @visit.bench.can_undo() }

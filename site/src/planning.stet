@@ -25,9 +25,6 @@ pub live plan = @desk.plan
 pub live chosen = @desk.chosen
 pub live places = @plan.places()
 
-pub live place = @places.first_where(place => place.route == @chosen)
-  else panic("the chosen branch is in the plan")
-
 // The other chambers that have a plan to copy.
 pub live sources = Chamber.all.filter(
   chamber => chamber != game.chamber and @desks[Int(chamber)].plan.root != :empty
@@ -35,11 +32,11 @@ pub live sources = Chamber.all.filter(
 
 pub fn switch_to(wanted: Mode) { @mode = wanted }
 
-pub fn choose(route: Route) { @desks[Int(game.chamber)].choose(route) }
+pub fn choose(route: Route) { change_desk(it => it.choose(route)) }
 
-pub fn change_bench(change: fn(edit Bench)) { change(edit @desks[Int(game.chamber)].bench) }
+pub fn change_bench(change: fn(edit Bench)) { change_desk(it => change(edit it.bench)) }
 
-pub fn set_hints_read(count: Int) { @desks[Int(game.chamber)].hints_read = count }
+pub fn set_hints_read(count: Int) { change_desk(it => it.hints_read = count) }
 
 pub fn empty_branch() { change_plan((edit changed, route) => changed.empty(route)) }
 
@@ -55,7 +52,7 @@ pub fn set_step() {
 
 pub fn copy_from(chamber: Chamber) {
   source = copy @desks[Int(chamber)].plan
-  @desks[Int(game.chamber)].copy_from(source) catch refusal {
+  change_desk(it => it.copy_from(source)) catch refusal {
     return report_copy(chamber, "wasn’t copied: {obstacle(refusal)}")
   }
 
@@ -73,14 +70,16 @@ fn report_copy(source: Chamber, outcome: Str) {
 }
 
 pub fn undo_change() {
-  @desks[Int(game.chamber)].undo()
+  change_desk(it => it.undo())
   plans.keep(@plan)
 }
 
 fn change_plan(change: fn(edit Plan, Route) fails Refusal) {
-  @desks[Int(game.chamber)].change(change) catch refusal { toasts.show(excuse(refusal)) }
+  change_desk(it => it.change(change)) catch refusal { toasts.show(excuse(refusal)) }
   plans.keep(@plan)
 }
+
+fn change_desk<E>(change: fn(edit Desk) fails E) fails E { change(edit @desks[Int(game.chamber)]) }
 
 pub table excuse(refusal: Refusal) -> Text {
   :no_coin        => "No coin is left on this branch, so it takes no step."

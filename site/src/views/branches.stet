@@ -46,7 +46,7 @@ pub view Branches() {
     class="branches"
     label="The plan’s branches"
     items={[item_for(planning.places[0], planning.places)]}
-    selected={id_of(planning.chosen)}
+    selected={id_of(planning.chosen.route)}
     selects_branches
     open={@steps.filter(id => not @closed.has(id))}
     on.open={@closed = @steps.filter(id => not value.has(id))}

@@ -42,7 +42,7 @@ view CopyMenu() {
 }
 
 view ChosenBranch() {
-  live replies = planning.chosen.map(reply => reply_name(reply))
+  live replies = planning.chosen.route.map(reply => reply_name(reply))
 
   <section id="branch" class="panel branch" aria-label="The chosen branch" tabindex="-1">
     <header>
@@ -53,7 +53,7 @@ view ChosenBranch() {
     </header>
     <p class="standing muted" aria-live="polite">
       "{game.notebook.remaining.size.with_noun("situation remains", "situations remain")}. "
-      if planning.place.branch is :step(_) {
+      if planning.chosen.branch is :step(_) {
         "This step changes only when you ask again below, or put a door in its place."
       } else if game.takes_questions {
         "Put a door here, or build a question below and ask it."
@@ -65,7 +65,7 @@ view ChosenBranch() {
       for door in Door.all {
         <button
           class="tone-{door.name}"
-          aria-pressed={planning.place.branch == :door(door)}
+          aria-pressed={planning.chosen.branch == :door(door)}
           on.click={planning.set_door(door)}
         >
           <DoorMark door={door}/>"{door.title} door here"
