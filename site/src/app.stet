@@ -2,15 +2,15 @@ import widgets/dialog
 import widgets/tabs
 import widgets/toasts
 import widgets/tooltips
-import ./game
-import ./planning { Mode }
+import ./game { Mode }
 import ./plans
+import ./rounds
 import ./seals
 import ./rules/notebook { Notebook }
 import ./rules/plan { Plan }
 import ./rules/round { Round }
 import ./views/briefing { Briefing }
-import ./views/builder { Builder }
+import ./views/builder { Builder, UndoButton }
 import ./views/corridor { Corridor }
 import ./views/help { Help }
 import ./views/planner { Planner }
@@ -57,14 +57,16 @@ view Play() {
     class="modes"
     aria-label="Round or plan"
     items={Mode.all}
-    selected={planning.mode}
-    on.select={planning.switch_to(value)}
+    selected={game.mode}
+    on.select={game.switch_to(value)}
   >
     view label(mode) { {mode.title} }
   </tabs.Tabs>
   <tabs.Panel id="modes" class="mode">
-    if planning.is_on { <Planner/> } else { <RoundPanels/> }
-    if not game.notebook.exchanges.is_empty() { <Transcript/> }
+    match game.mode {
+      :round => <RoundPanels/>
+      :plan => <Planner/>
+    }
   </tabs.Panel>
 }
 
@@ -74,6 +76,11 @@ view RoundPanels() {
     <VerdictPanel ending={ending}/>
   } else {
     <News/>
-    if game.takes_questions { <Builder/> }
+    if game.takes_questions {
+      <Builder ask_label="Ask {game.addressed.title}" on.ask={rounds.ask()}>
+        <UndoButton can_undo={rounds.can_undo} on.undo={rounds.undo_change()}/>
+      </Builder>
+    }
   }
+  <Transcript title="What you’ve asked"/>
 }

@@ -3,7 +3,7 @@ import extra/undo { History }
 import ./rules/chambers { Chamber }
 import ./rules/question { Question }
 import ./rules/situation { Sphinx }
-import ./rules/tablet { Refusal, Tablet }
+import ./rules/tablet { Tablet }
 
 pub type Bench {
   pub addressed: Sphinx = :asha,
@@ -25,7 +25,7 @@ pub fn Bench.holding(chamber: Chamber, addressed: Sphinx, question: read Questio
 
 pub fn Bench.can_undo(self) -> Bool { @history.can_undo() }
 
-pub fn Bench.change(edit self, change: fn(edit Tablet) fails Refusal) {
+pub fn Bench.change<E>(edit self, change: fn(edit Tablet) fails E) fails E {
   var changed = @tablet
   change(edit changed)
   if changed.draft != @tablet.draft { @history.record(@tablet) }

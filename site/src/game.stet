@@ -1,97 +1,62 @@
-// The state of play.
-import widgets/dialog
+// What the round and the plan share: the panels, the hints and the tablet's controls. The mode says
+// which of the two they stand for.
 import widgets/toasts
 import ./bench { Bench }
 import ./planning
-import ./seals
+import ./rounds
 import ./rules/advice { hints }
-import ./rules/chambers { Chamber }
 import ./rules/draft { Draft, Spot }
 import ./rules/pieces { Piece }
 import ./rules/question { Question }
-import ./rules/round { Round }
-import ./rules/situation { Door, Sphinx, agreed_door }
+import ./rules/situation { Sphinx }
 import ./rules/tablet { Aim, Refusal, Tablet }
 
-// A round, with all that the player has set up around it.
-data Visit { round: Round, bench: Bench, hints_read: Int = 0 }
+pub table Mode | title: Str {
+  round        | "Round"
+  plan         | "Plan"
+}
 
-var visit = deal(seals.unsealed.first() else :gate)
+pub var mode = Mode.round
 
-// The chambers that the player has left in the middle of a round.
-var unfinished = Map<Chamber, Visit>()
+pub fn switch_to(wanted: Mode) { @mode = wanted }
 
-// A tablet goes by its own chamber's pieces, so it mustn't be carried to another, even by Undo.
-tested claim @visit.bench.tablet.chamber == @chamber
-tested claim planning.desk.bench.tablet.chamber == @chamber
+// These three go by the mode, and so does app.stet's choice of panels. Nothing else needs to.
+live scene = match @mode {
+  :round => rounds.scene
+  :plan => planning.scene
+}
 
-pub live chamber = @visit.round.notebook.chamber
+fn change_bench(change: fn(edit Bench)) {
+  match @mode {
+    :round => rounds.change_bench(change)
+    :plan => planning.change_bench(change)
+  }
+}
 
-// The panels show either the round or the plan's chosen branch, and only these values tell which.
-pub live notebook = if planning.is_on { planning.chosen.notebook } else { @visit.round.notebook }
-pub live ending = if planning.is_on { none } else { @visit.round.ending }
-live bench = if planning.is_on { planning.desk.bench } else { @visit.bench }
-pub live can_undo = if planning.is_on { planning.desk.can_undo() } else { @visit.bench.can_undo() }
+fn set_hints_read(count: Int) {
+  match @mode {
+    :round => rounds.set_hints_read(count)
+    :plan => planning.set_hints_read(count)
+  }
+}
+
+pub live chamber = rounds.chamber
+pub live notebook = @scene.notebook
+pub live is_settled = @notebook.is_settled()
+pub live ending = @scene.ending
+pub live takes_questions = @scene.takes_questions
+pub live tablet = @scene.tablet
+pub live addressed = @scene.addressed
+pub live question = if @takes_questions { @tablet.draft.question() } else { none }
+pub live offers_hints = @scene.offers_hints
+pub live offers_worked_answer = @scene.offers_worked_answer
 
 // A hint that was read in the round stays open in the plan, but planning never changes the round.
-pub live hints_read =
-  max(@visit.hints_read, if planning.is_on { planning.desk.hints_read } else { 0 })
+pub live hints_read = max(rounds.scene.hints_read, @scene.hints_read)
 
-pub live takes_questions = if planning.is_on {
-  @notebook.coins > 0
-} else {
-  @visit.round.takes_questions()
-}
-
-pub live is_settled = agreed_door(@notebook.remaining) is not none
-pub live addressed = @bench.addressed
-pub live tablet = @bench.tablet
-pub live question = if @takes_questions { @tablet.draft.question() } else { none }
-
-fn deal(place: Chamber) -> Visit { Visit { round: Round.deal(place), bench: Bench(place) } }
-
-pub fn deal_again() { @visit = Visit { ..deal(@chamber), hints_read: @hints_read } }
-
-pub fn enter(place: Chamber) {
-  if place == @chamber { return }
-  if @visit.round.ending is none { @unfinished[@chamber] = @visit }
-  @visit = @unfinished.swap_remove(place) else deal(place)
-}
-
-pub fn read_hint() {
-  count = min(@hints_read + 1, hints(@chamber).size)
-  if planning.is_on { planning.set_hints_read(count) } else { @visit.hints_read = count }
-}
+pub fn read_hint() { set_hints_read(min(@hints_read + 1, hints(@chamber).size)) }
 
 pub fn turn_to(sphinx: Sphinx) { change_bench(it => it.addressed = sphinx) }
-
-// Asking clears the tablet, so a double click can't spend two coins.
-pub fn ask() {
-  asked = @question else return
-  _ = @visit.round.toss_and_ask(@addressed, asked)
-    else panic("a round takes any question that’s on its own tablet")
-  clear_tablet()
-  Window.focus("temple")
-  Window.scroll_into_view("temple")
-}
-
-// A door is easy to click by mistake, so this checks before it cuts an inquiry short.
-pub action open_door(door: Door) {
-  skip if running
-
-  if @takes_questions and not @is_settled {
-    is_sure = await dialog.confirm(
-      "Open the {door.title} door on a guess?",
-      detail: "Either door could still be the safe one, and you have {@notebook.coins.with_noun("coin", "coins")} left.",
-      accept: "Trust to luck",
-      decline: "Keep asking",
-    )
-    if not is_sure { return }
-  }
-
-  @visit.round.name_door(door)
-  if @visit.round.ending?.verdict == :proved { seals.award(@visit.round) }
-}
 
 pub fn add_piece(piece: Piece, aim: Aim = :bare_tablet) {
   change_tablet(it => it.add(piece, aim: aim))
@@ -110,14 +75,6 @@ pub fn lay_out(whole: Question) {
 }
 
 pub fn toggle_selection(spot: Spot) { change_tablet(it => it.toggle_selection(spot)) }
-
-pub fn undo_change() {
-  if planning.is_on { planning.undo_change() } else { @visit.bench.undo() }
-}
-
-fn change_bench(change: fn(edit Bench)) {
-  if planning.is_on { planning.change_bench(change) } else { change(edit @visit.bench) }
-}
 
 fn change_tablet(change: fn(edit Tablet) fails Refusal) {
   // Warnings would pile up, but only three plain toasts show at once.

@@ -1,36 +1,42 @@
-// The state of each chamber's plan. Nothing here reads or changes a round.
+// The state of each chamber's plan. Of the round, this reads only the chamber, and changes nothing.
 import widgets/toasts
 import ./bench { Bench }
 import ./desk { Desk }
-import ./game
 import ./plans
+import ./rounds
+import ./scene { Scene }
 import ./rules/chambers { Chamber }
 import ./rules/plan { Plan, Refusal, Route, max_steps }
 import ./rules/situation { Door }
-
-pub table Mode | title: Str {
-  round        | "Round"
-  plan         | "Plan"
-}
-
-pub var mode = Mode.round
 
 var desks = plans.saved.map(plan => Desk(plan))
 
 live other_tabs = plans.watch(on.outside_change: @desks[Int(value.chamber)].take_in(value))
 
-pub live is_on = @mode == :plan
-pub live desk = @desks[Int(game.chamber)]
+// A tablet goes by its own chamber's pieces, so it mustn't be carried to another, even by Undo.
+tested claim @desk.bench.tablet.chamber == rounds.chamber
+
+live desk = @desks[Int(rounds.chamber)]
 pub live plan = @desk.plan
 pub live chosen = @desk.chosen
 pub live places = @plan.places()
+pub live can_undo = @desk.can_undo()
+
+pub live scene = Scene {
+  notebook: @chosen.notebook,
+  ending: none,
+  takes_questions: @chosen.notebook.coins > 0,
+  tablet: @desk.bench.tablet,
+  addressed: @desk.bench.addressed,
+  hints_read: @desk.hints_read,
+  offers_hints: true,
+  offers_worked_answer: false,
+}
 
 // The other chambers that have a plan to copy.
 pub live sources = Chamber.all.filter(
-  chamber => chamber != game.chamber and @desks[Int(chamber)].plan.root != :empty
+  chamber => chamber != rounds.chamber and @desks[Int(chamber)].plan.root != :empty
 )
-
-pub fn switch_to(wanted: Mode) { @mode = wanted }
 
 pub fn choose(route: Route) { change_desk(it => it.choose(route)) }
 
@@ -56,7 +62,7 @@ pub fn copy_from(chamber: Chamber) {
     return report_copy(chamber, "wasn’t copied: {obstacle(refusal)}")
   }
 
-  var outcome = "was copied to {game.chamber.title}"
+  var outcome = "was copied to {rounds.chamber.title}"
   if @plan.root != source.root {
     outcome.add(", but what was under a reply that can’t come here was dropped")
   }
@@ -79,7 +85,9 @@ fn change_plan(change: fn(edit Plan, Route) fails Refusal) {
   plans.keep(@plan)
 }
 
-fn change_desk<E>(change: fn(edit Desk) fails E) fails E { change(edit @desks[Int(game.chamber)]) }
+fn change_desk<E>(change: fn(edit Desk) fails E) fails E {
+  change(edit @desks[Int(rounds.chamber)])
+}
 
 pub table excuse(refusal: Refusal) -> Text {
   :no_coin        => "No coin is left on this branch, so it takes no step."

@@ -6,7 +6,7 @@ import ./draft { Draft }
 import ./logic { is_consistent }
 import ./pieces { has_struck_out_piece, offers_all }
 import ./question { Question }
-import ./situation { Situation, Sphinx, Word, are_all_different }
+import ./situation { Situation, Sphinx, Word, agreed_door, are_all_different }
 
 pub data Exchange { sphinx: Sphinx, question: Question, reply: Reply }
 
@@ -44,6 +44,9 @@ pub fn Notebook.new(chamber: Chamber) -> Notebook {
 
   Notebook { chamber, exchanges: [], remaining: chamber.situations(), coins: chamber.coins }
 }
+
+// Whether the same door is safe in every situation that remains.
+pub fn Notebook.is_settled(self) -> Bool { agreed_door(@remaining) is not none }
 
 // The situations that would remain after an exchange.
 pub fn Notebook.remaining_after(self, exchange: Exchange) -> List<Situation> {

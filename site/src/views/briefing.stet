@@ -1,7 +1,6 @@
 // What the player has to go on in this chamber.
 import icons { Icon }
 import ../game
-import ../planning
 import ../seals
 import ./hints { Hints }
 
@@ -27,7 +26,7 @@ pub view Briefing() {
         </span>
       </p>
     }
-    if planning.is_on or (game.takes_questions and not game.is_settled) { <Hints/> }
+    if game.offers_hints { <Hints/> }
   </section>
 }
 

@@ -1,19 +1,18 @@
 // The panel where a question is put together.
 import icons { Icon }
 import ../game
-import ../planning
 import ../rules/situation { Sphinx }
 import ../rules/wording { sentence }
 import ./blocks { Block }
 import ./outlook { Outlook }
 import ./tray { Tray }
 
-pub view Builder() {
+// `children` are any further buttons for its header.
+pub view Builder(ask_label: Str, on.ask, children: view()) {
   <section id="builder" class="panel" aria-label="Your question" tabindex="-1">
     <header>
       <h2>"Your question"</h2>
-      // A plan's Undo is beside its branch, since it's needed where there's no tablet too.
-      if not planning.is_on { <UndoButton/> }
+      children()
       <button
         class="ghost small"
         disabled={game.tablet.draft == :gap}
@@ -26,14 +25,14 @@ pub view Builder() {
     <div class="tablet" tabindex="-1"><Block part={game.tablet.draft} spot={[]}/></div>
     <footer>
       <Reading/>
-      <AskControls/>
+      <AskControls label={ask_label} on.ask={on.ask()}/>
     </footer>
     if game.question is some(question) { <Outlook question={question}/> }
   </section>
 }
 
-pub view UndoButton() {
-  <button class="ghost small" disabled={not game.can_undo} on.click={game.undo_change()}>
+pub view UndoButton(can_undo: Bool, on.undo) {
+  <button class="ghost small" disabled={not can_undo} on.click={on.undo()}>
     <Icon name={icons.undo_2}/>"Undo"
   </button>
 }
@@ -50,7 +49,7 @@ view Reading() {
   </p>
 }
 
-view AskControls() {
+view AskControls(label: Str, on.ask) {
   <div class="row">
     <div class="segmented" role="group" aria-label="Whom to ask">
       for sphinx in Sphinx.all {
@@ -63,14 +62,6 @@ view AskControls() {
         </button>
       }
     </div>
-    if planning.is_on {
-      <button class="primary" disabled={game.question is none} on.click={planning.set_step()}>
-        "Ask {game.addressed.title} here"
-      </button>
-    } else {
-      <button class="primary" disabled={game.question is none} on.click={game.ask()}>
-        "Ask {game.addressed.title}"
-      </button>
-    }
+    <button class="primary" disabled={game.question is none} on.click={on.ask()}>{label}</button>
   </div>
 }

@@ -3,6 +3,7 @@
 import icons { Icon }
 import widgets/tabs
 import ../game
+import ../rounds
 import ../rules/chambers { Chamber }
 import ../seals
 
@@ -13,7 +14,7 @@ pub view Corridor() {
     aria-label="Chambers"
     items={Chamber.all}
     selected={game.chamber}
-    on.select={game.enter(value)}
+    on.select={rounds.enter(value)}
   >
     view label(chamber) { <Medallion chamber={chamber}/> }
   </tabs.Tabs>

@@ -1,7 +1,7 @@
 // Gives a chamber's hints one at a time, and then its worked answer.
 import icons { Icon }
 import ../game
-import ../planning
+import ../rounds
 import ../rules/advice
 
 pub view Hints() {
@@ -14,7 +14,7 @@ pub view Hints() {
         <Icon name={icons.lightbulb}/>
         if game.hints_read == 0 { "Give me a hint" } else { "Another hint" }
       </button>
-    } else if not planning.is_on {
+    } else if game.offers_worked_answer {
       <WorkedAnswer/>
     }
   </div>
@@ -33,6 +33,6 @@ view WorkedAnswer() {
     </button>
   } else {
     <p class="muted">"The worked answer needs more coins than you have left."</p>
-    <button class="small" on.click={game.deal_again()}>"Start this chamber over"</button>
+    <button class="small" on.click={rounds.deal_again()}>"Start this chamber over"</button>
   }
 }

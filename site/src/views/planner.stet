@@ -9,6 +9,7 @@ import ../rules/situation { Door }
 import ./branches { Branches, reply_name }
 import ./builder { Builder, UndoButton }
 import ./odds { Odds }
+import ./transcript { Transcript }
 
 pub view Planner() {
   <section class="panel plan" aria-label="Your plan">
@@ -23,7 +24,10 @@ pub view Planner() {
     <Branches key={game.chamber}/>
   </section>
   <ChosenBranch/>
-  if game.takes_questions { <Builder/> }
+  if game.takes_questions {
+    <Builder ask_label="Ask {game.addressed.title} here" on.ask={planning.set_step()}/>
+  }
+  <Transcript title="On the way to this branch"/>
 }
 
 view CopyMenu() {
@@ -49,7 +53,8 @@ view ChosenBranch() {
       <h2>
         if @replies.is_empty() { "At the start" } else { "After {@replies.join(", ")}" }
       </h2>
-      <UndoButton/>
+      // Undo is here and not on the tablet, since it's needed where there's no tablet too.
+      <UndoButton can_undo={planning.can_undo} on.undo={planning.undo_change()}/>
     </header>
     <p class="standing muted" aria-live="polite">
       "{game.notebook.remaining.size.with_noun("situation remains", "situations remain")}. "

@@ -3,6 +3,7 @@ import ../art/desert { Desert }
 import ../art/doors { DoorFigure }
 import ../art/sphinx { SphinxFigure }
 import ../game
+import ../rounds
 import ../rules/situation { Door, Sphinx }
 
 pub view Temple() {
@@ -52,7 +53,7 @@ view Doorway(door: Door) {
       class="plain figure"
       aria-label="Open the {door.title} door"
       disabled={game.ending is not none}
-      on.click={game.open_door(door)}
+      on.click={rounds.open_door(door)}
     >
       <DoorFigure door={door} safe={game.ending?.truth.safe}/>
       <span class="plinth">"{door.title} door"</span>

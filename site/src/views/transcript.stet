@@ -1,7 +1,6 @@
 // What has been asked and answered.
 import icons { Icon }
 import ../game
-import ../planning
 import ../rules/notebook { Exchange }
 import ../rules/situation { Situation }
 import ../rules/wording { sentence }
@@ -46,11 +45,10 @@ pub view News() {
   </p>
 }
 
-pub view Transcript() {
-  live title = if planning.is_on { "On the way to this branch" } else { "What you’ve asked" }
-
-  <section class="panel transcript" aria-label={@title}>
-    <h2>{@title}</h2>
+pub view Transcript(title: Str) {
+  if game.notebook.exchanges.is_empty() { return }
+  <section class="panel transcript" aria-label={title}>
+    <h2>{title}</h2>
     <ol>
       for index, exchange in game.notebook.exchanges key index {
         <Entry number={index + 1} exchange={exchange}/>

@@ -2,6 +2,7 @@
 import icons { Icon }
 import ../seals
 import ../game
+import ../rounds
 import ../rules/round { Ending, Verdict }
 import ../rules/situation { Situation, count_safe }
 
@@ -56,11 +57,11 @@ view Onward(is_proved: Bool) {
     <p class="finale">"All seven chambers are proved. The sphinxes have nothing left to hide."</p>
   }
   <div class="row" on.click={Window.focus("briefing")}>
-    <button class.primary={not is_proved} on.click={game.deal_again()}>
+    <button class.primary={not is_proved} on.click={rounds.deal_again()}>
       "Play this chamber again"
     </button>
     if is_proved and @next is some(next) {
-      <button class="primary" on.click={game.enter(next)}>"On to {next.title}"</button>
+      <button class="primary" on.click={rounds.enter(next)}>"On to {next.title}"</button>
     }
   </div>
 }
