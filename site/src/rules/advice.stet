@@ -88,25 +88,25 @@ fn repertoire(chamber: Chamber) -> List<Move> {
   }
 }
 
-// The next move of the worked answer, if that's still sure to end in a proof.
+// The next move of the worked answer, if that still ends in a proof whatever the replies.
 pub fn next_move(notebook: Notebook) -> Move? {
-  if sure_move(notebook, 1) is some(move) { move } else { sure_move(notebook, 2) }
+  if move_toward_proof(notebook, 1) is some(move) { move } else { move_toward_proof(notebook, 2) }
 }
 
 // A move that leads to a proof within this many questions, whatever the replies.
-pub fn sure_move(notebook: Notebook, questions: Int) -> Move? {
+pub fn move_toward_proof(notebook: Notebook, questions: Int) -> Move? {
   claim if result is some(move) {
     questions != 0
       and notebook.coins > 0
       and repertoire(notebook.chamber).has(move)
-      and is_sure(move, notebook, questions)
+      and leads_to_proof(move, notebook, questions)
   }
 
   if questions == 0 or notebook.coins == 0 { return none }
-  repertoire(notebook.chamber).first_where(move => is_sure(move, notebook, questions))
+  repertoire(notebook.chamber).first_where(move => leads_to_proof(move, notebook, questions))
 }
 
-fn is_sure(move: Move, notebook: Notebook, questions: Int) -> Bool {
+fn leads_to_proof(move: Move, notebook: Notebook, questions: Int) -> Bool {
   outcomes(notebook, move.sphinx, move.question).all(outcome => {
     after = notebook.after(Exchange {
       sphinx: move.sphinx,
@@ -114,6 +114,6 @@ fn is_sure(move: Move, notebook: Notebook, questions: Int) -> Bool {
       reply: outcome.reply,
     })
 
-    agreed_door(after.remaining) is not none or sure_move(after, questions - 1) is not none
+    agreed_door(after.remaining) is not none or move_toward_proof(after, questions - 1) is not none
   })
 }

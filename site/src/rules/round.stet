@@ -39,12 +39,12 @@ pub fn Round.new(chamber: Chamber, truth: Situation) -> Round {
   Round { truth, notebook: Notebook(chamber), ending: none }
 }
 
-// Each situation that the inscription admits has just one place in the chamber's list, and the
-// draw is over the whole list. So they're all equally likely.
+// Each situation that the inscription admits is in the chamber's list just once, and the draw is
+// over the whole list. So they're all equally likely.
 pub fn Round.deal(chamber: Chamber) -> Round {
   claim Random.below.calls.size == 1
-  claim any Random.below(count) returned place {
-    count == chamber.situations().size and chamber.situations().get(place) == result.truth
+  claim any Random.below(count) returned index {
+    count == chamber.situations().size and chamber.situations().get(index) == result.truth
   }
 
   claim identical(result.notebook, Notebook(chamber)) and result.ending is none

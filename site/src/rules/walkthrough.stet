@@ -1,6 +1,6 @@
 // Every chamber can be won by proof: each starts with advice, and advice always ends in a proof.
 // The page never calls this file, which plays the worked answer as a player would.
-import ./advice { next_move, sure_move }
+import ./advice { move_toward_proof, next_move }
 import ./chambers { Chamber }
 import ./forecast { outcomes }
 import ./notebook { Notebook }
@@ -37,7 +37,8 @@ fn take_advice(edit round: Round, whim: Word) -> Bool {
   claim result == (old round.ending is none and next_move(old round.notebook) is not none)
   claim round.ending == old round.ending
   claim if result and agreed_door(round.notebook.remaining) is none {
-    sure_move(old round.notebook, 1) is none and sure_move(round.notebook, 1) is not none
+    move_toward_proof(old round.notebook, 1) is none
+      and move_toward_proof(round.notebook, 1) is not none
   }
 
   spec before = round.notebook
