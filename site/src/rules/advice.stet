@@ -70,6 +70,7 @@ fn nested(sphinx: Sphinx, question: Question) -> Move {
 }
 
 fn repertoire(chamber: Chamber) -> List<Move> {
+  // Each fits on the chamber's tablet, whose `max_pieces` says why claims write out the 16.
   claim every move in result {
     piece_count(Draft.of(move.question)) <= 16 and not has_struck_out_piece(move.question, chamber)
   }

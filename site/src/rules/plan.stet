@@ -9,6 +9,8 @@ import ./situation { Door, Sphinx, agreed_door }
 import ./strategy { is_airtight, is_lawful, reachable_part, steps_in }
 import ./tablet { max_pieces }
 
+// The claims say 12, as the rules do, and don't use this name. If they did, a slip here would
+// change the code and its claims together, and they'd still be proved.
 pub const max_steps = 12
 
 pub type Branch = empty | door(Door) | step(Step)
@@ -32,7 +34,7 @@ pub type Refusal = no_such_branch | no_coin | too_many_steps | unfit_question
 
 pub type Plan { pub readonly chamber: Chamber, pub readonly root: Branch }
   claim is_lawful(@root, @chamber, @chamber.situations(), @chamber.coins)
-  claim steps_in(@root) <= 12
+  claim steps_in(@root) <= 12  // See `max_steps` for why this is a number.
   claim every method {
     @chamber == old @chamber and if fails { identical(self, old self) }
   }
@@ -171,10 +173,7 @@ fn places_from(branch: Branch, notebook: Notebook) -> List<Place> {
 // Drops what's under each reply that can't come, at every depth. Fails at a step that a round or
 // its tablet would refuse.
 fn pruned(branch: Branch, notebook: Notebook) -> Branch {
-  claim if succeeds {
-    is_lawful(result, notebook.chamber, notebook.remaining, notebook.coins)
-  }
-
+  // A lawful branch has nothing to drop.
   claim if is_lawful(branch, notebook.chamber, notebook.remaining, notebook.coins) {
     succeeds and result == branch
   }

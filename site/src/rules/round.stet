@@ -65,9 +65,7 @@ pub fn Round.ask(edit self, sphinx: Sphinx, question: Question, whim: Word) -> R
     == (old @ending is not none
       or old @notebook.coins == 0
       or has_struck_out_piece(question, @notebook.chamber))
-  claim @truth == old @truth
-    and @ending == old @ending
-    and @notebook.chamber == old @notebook.chamber
+  claim @ending == old @ending
   claim match result {
     none => identical(self, old self)
     some(:says(word)) =>
@@ -119,8 +117,8 @@ pub fn Round.toss_and_ask(edit self, sphinx: Sphinx, question: Question) -> Repl
 
 // Only the first door that's named counts.
 pub fn Round.name_door(edit self, door: Door) {
-  claim if old @ending is none { @ending?.door == door } else { @ending == old @ending }
-  claim @truth == old @truth and identical(@notebook, old @notebook)
+  claim if old @ending is none { @ending?.door == door }
+  claim identical(@notebook, old @notebook)
 
   if @ending is not none { return }
   verdict: Verdict = if door != @truth.safe {

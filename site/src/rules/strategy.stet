@@ -16,7 +16,7 @@ pub spec fn left_after(remaining: [Situation], step: Step, reply: Reply) -> [Sit
 }
 
 // Nothing is under a reply that can't come, and each step has a coin and a question that the
-// chamber's tablet would take.
+// chamber's tablet would take. The 16 is written out, so that it checks the tablet's `max_pieces`.
 pub spec fn is_lawful(
   branch: Branch,
   chamber: Chamber,

@@ -5,6 +5,8 @@ import ./pieces { Piece, has_struck_out_piece, is_in_draft, offers_all }
 import ./question { Question }
 
 // More than this can't be read on a screen. The longest question that a chamber needs has seven.
+// The claims say 16, as the rules do, and don't use this name. If they did, a slip here would
+// change the code and its claims together, and they'd still be proved.
 pub const max_pieces = 16
 
 pub type Refusal = full | no_gap | no_such_spot | struck_out
@@ -21,7 +23,7 @@ pub type Tablet {
   claim every piece: Piece {
     if is_in_draft(piece, @draft) { piece.is_offered_in(@chamber) }
   }
-  claim piece_count(@draft) <= 16
+  claim piece_count(@draft) <= 16  // See `max_pieces` for why this is a number.
   claim every method { @chamber == old @chamber }
 
 pub fn Tablet.new(chamber: Chamber) -> Tablet { Tablet { chamber } }
