@@ -108,7 +108,7 @@ These hold for every question, however deeply it's nested. [logic.stet](site/src
 - **The table.** It has one row for each situation that the inscription admits, which is called possible exactly if it remains. A row's note is what she could say there, or else the first question that ruled it out.
 - **The forecast.** It has one card for each possible reply, and the reply that comes leaves just the situations on its card. That card calls a door proved exactly if opening it would then be a proof, and otherwise counts the situations that are ruled out.
 - **Winning.** Once a door is open, no move changes the round. The door loses exactly if it's unsafe, and is called proved exactly if it's safe in every remaining situation.
-- **Worked answers.** Each chamber starts with one, which is checked by trying all seven when the page is built. Wherever one is offered, it ends in a proof within two questions, whatever the deal, the whims and the earlier questions.
+- **Worked answers.** Each chamber starts with one, which is checked by trying all seven when the page is built. Wherever one is offered, it ends in a proof within two questions, whatever the deal, the whims and the earlier questions. So every chamber can be won by proof, with its own coins and pieces.
 - **A plan's limits.** It has at most 12 steps, and nothing under a reply that can't come. Each step has a coin to spend, and at most 16 pieces, of which none is struck out. A refused change leaves the plan as it was, and a saved plan that has been read is accepted exactly if it keeps to these limits.
 - **The judgment.** A real round takes every question that a plan asks, and ends as the judgment says. The four chances are exact, are in lowest terms and add up to 1, counting every situation and one pick for each coin. A door's count is that of its branch's situations in which it's unsafe.
 - **Sure plans.** A plan is called sure exactly if it ends in a proof whatever the deal and the picks, and exactly if its chance of proof is 1. Any other has a branch that's empty or holds an unproved door.
